@@ -1,0 +1,122 @@
+// Finds the height of the tide at any time that a tide table covers, and corrects depths for it.
+import ./units { Depth, Height, MeasuredDepth }
+
+pub data Row { time: Moment, height: Height }
+
+// Rows that are further apart than this are taken to be a high water and a low water.
+const longest_straight_step = 3h
+
+// How much of its range the tide has covered after each sixth of the time from low to high water,
+// or back. This is the mariner's rule of twelfths.
+const twelfths: [Int; 7] = [0, 1, 3, 6, 9, 11, 12]
+
+pub type Table { pub readonly rows: List<Row> }
+  claim @rows.size >= 2
+  claim every j in 0..@rows.size {
+    every i in 0..j { @rows[i].time < @rows[j].time }
+  }
+
+pub type TableError = too_few_rows | two_heights(Moment)
+
+// The rows may come in any order, and a row may be repeated.
+pub fn Table.new(rows: [Row]) -> Table {
+  claim if succeeds { every row in rows { result.rows.has(row) } }
+  claim if succeeds { every row in result.rows { rows.has(row) } }
+
+  var ordered = List<Row>()
+  by_time = rows.sorted_by(row => row.time)
+  for at, row in by_time {
+    invariant every done in 0..at { ordered.has(by_time[done]) }
+    invariant if at == 0 { ordered.size == 0 } else { ordered.last() == by_time[at - 1] }
+    invariant every j in 0..ordered.size {
+      every i in 0..j { ordered[i].time < ordered[j].time }
+    }
+
+    if ordered.last() is some(last) and row.time == last.time {
+      if row.height != last.height { fail TableError.two_heights(row.time) }
+    } else {
+      ordered.push(row)
+    }
+  }
+
+  if ordered.size < 2 { fail TableError.too_few_rows }
+  Table { rows: ordered }
+}
+
+pub fn Table.start(self) -> Moment { @rows[0].time }
+pub fn Table.end(self) -> Moment { @rows[@rows.size - 1].time }
+
+// Whether the table has a row at or before this time, and one at or after it.
+pub spec fn Table.covers(self, time: Moment) -> Bool {
+  (any row in @rows { row.time <= time }) and (any row in @rows { time <= row.time })
+}
+
+// Returns the two neighboring rows that a time lies between, or none if it's outside the table.
+pub fn Table.rows_around(self, time: Moment) -> (Row, Row)? {
+  claim (result is not none) == @covers(time)
+  claim if result is some((earlier, later)) {
+    earlier.time <= time <= later.time
+      and earlier.time < later.time
+      and any i in 1..@rows.size { @rows[i - 1] == earlier and @rows[i] == later }
+  }
+
+  if time < @start() or time > @end() { return none }
+  if time == @start() { return (@rows[0], @rows[1]) }
+  later = @rows.partition_point(row => row.time < time)
+  (@rows[later - 1], @rows[later])
+}
+
+// Returns the tide's height between two rows. It's rounded up, which makes depths shallower.
+fn height_between(earlier: Row, later: Row, time: Moment) -> Int {
+  require earlier.time <= time <= later.time, earlier.time < later.time
+  claim min(earlier.height, later.height) <= result <= max(earlier.height, later.height)
+  claim if time == earlier.time { result == earlier.height }
+  claim if time == later.time { result == later.height }
+
+  step = later.time - earlier.time
+  whole = i128(step.micros())
+  elapsed = i128((time - earlier.time).micros())
+  done = if step <= longest_straight_step { 12 * elapsed } else { twelfths_done(elapsed, whole) }
+  fall = i128(earlier.height - later.height)
+  earlier.height - Int((fall * done).floor_div(12 * whole))
+}
+
+// Returns the twelfths of its range that the tide has covered, multiplied by `whole`.
+fn twelfths_done(elapsed: i128, whole: i128) -> i128 {
+  require 0 <= elapsed <= whole, whole > 0
+  claim 0 <= result <= 12 * whole
+  claim if elapsed == 0 { result == 0 }
+  claim if elapsed == whole { result == 12 * whole }
+
+  for sixth in 0..6 {
+    into = 6 * elapsed - sixth * whole
+    if 0 <= into < whole {
+      return twelfths[sixth] * whole + (twelfths[sixth + 1] - twelfths[sixth]) * into
+    }
+  }
+
+  12 * whole
+}
+
+// Returns what the depth would have been with the tide at `level`, or none if the table doesn't
+// cover the time.
+pub fn Table.correct(self, measured: MeasuredDepth, time: Moment, level: Height) -> Depth? {
+  claim (result is not none) == @covers(time)
+
+  // The tide that's taken off is never beyond the rows on either side of the reading.
+  claim if result is some(depth) and @rows_around(time) is some((earlier, later)) {
+    min(earlier.height, later.height)
+      <= measured + level - depth
+      <= max(earlier.height, later.height)
+  }
+
+  // At the time of a row, it's exactly that row's height.
+  claim every row in @rows {
+    if row.time == time {
+      result is some(depth) and depth == measured - row.height + level
+    }
+  }
+
+  (earlier, later) = try @rows_around(time)
+  measured - height_between(earlier, later, time) + level
+}
