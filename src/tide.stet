@@ -1,4 +1,5 @@
 // Finds the height of the tide at any time that a tide table covers, and corrects depths for it.
+import time { Timestamp }
 import ./units { Depth, Height, MeasuredDepth }
 
 pub data Row { time: Moment, height: Height }
@@ -18,10 +19,24 @@ pub type Table { pub readonly rows: List<Row> }
 
 pub type TableError = too_few_rows | two_heights(Moment)
 
+TableError is Shown {
+  fn text(self) -> Text {
+    match self {
+      :too_few_rows => "a tide table needs at least two different times"
+      :two_heights(time) => "there are two different heights for {Timestamp.of(time)}"
+    }
+  }
+}
+
 // The rows may come in any order, and a row may be repeated.
 pub fn Table.new(rows: [Row]) -> Table {
-  claim if succeeds { every row in rows { result.rows.has(row) } }
-  claim if succeeds { every row in result.rows { rows.has(row) } }
+  claim if succeeds {
+    every row in rows { result.rows.has(row) }
+  }
+
+  claim if succeeds {
+    every row in result.rows { rows.has(row) }
+  }
 
   var ordered = List<Row>()
   by_time = rows.sorted_by(row => row.time)
@@ -46,9 +61,11 @@ pub fn Table.new(rows: [Row]) -> Table {
 pub fn Table.start(self) -> Moment { @rows[0].time }
 pub fn Table.end(self) -> Moment { @rows[@rows.size - 1].time }
 
-// Whether the table has a row at or before this time, and one at or after it.
-pub spec fn Table.covers(self, time: Moment) -> Bool {
-  (any row in @rows { row.time <= time }) and (any row in @rows { time <= row.time })
+pub fn Table.covers(self, time: Moment) -> Bool {
+  claim result
+    == ((any row in @rows { row.time <= time }) and (any row in @rows { time <= row.time }))
+
+  @start() <= time <= @end()
 }
 
 // Returns the two neighboring rows that a time lies between, or none if it's outside the table.
@@ -60,7 +77,7 @@ pub fn Table.rows_around(self, time: Moment) -> (Row, Row)? {
       and any i in 1..@rows.size { @rows[i - 1] == earlier and @rows[i] == later }
   }
 
-  if time < @start() or time > @end() { return none }
+  if not @covers(time) { return none }
   if time == @start() { return (@rows[0], @rows[1]) }
   later = @rows.partition_point(row => row.time < time)
   (@rows[later - 1], @rows[later])

@@ -8,3 +8,22 @@ pub type MeasuredDepth = Int where 0 <= it <= 11_000_000
 
 // A depth below the chart's water level. It's negative where the reef stands above that level.
 pub type Depth = Int where -200_000 <= it <= 11_200_000
+
+// Returns the nearest whole number of millimetres.
+pub fn millimetres(metres: F64) -> Int {
+  (metres * 1000.0).round().to_int() else panic("its range was checked when it was read")
+}
+
+// Returns millimetres as metres, with no more decimals than it needs.
+pub fn metres_text(millimetres: Int) -> Text {
+  Thousandths.units(millimetres).text().without_trailing_zeros()
+}
+
+type Thousandths = Decimal(3)
+
+// The same ranges in metres, for numbers that come from a file or the command line.
+pub type HeightInMetres = F64 where -100.0 <= it <= 100.0, "must be from -100 to 100 metres"
+pub type DepthInMetres = F64 where 0.0 <= it <= 11_000.0, "must be from 0 to 11,000 metres"
+
+expect millimetres(12.3) == 12_300
+expect metres_text(-2_500) == "-2.5" and metres_text(30_000) == "30" and metres_text(0) == "0"

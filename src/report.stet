@@ -1,0 +1,31 @@
+// Tells the team what became of their readings.
+import time { Timestamp }
+import ./survey { Reading, Survey }
+import ./tide
+import ./units { metres_text }
+
+// Even where there's one tide a day, a high water and the next low are seldom further apart.
+const longest_likely_hours = 18
+
+pub fn readings(all: [Reading], tides: tide.Table, charted: Survey) -> List<Text> {
+  (least, greatest) = charted.depth_range()
+  covered = "{Timestamp.of(tides.start())} to {Timestamp.of(tides.end())}"
+  var lines: List<Text> = [
+    "Readings: {all.size}",
+    "Left out, outside the tide table ({covered}): {charted.outside_tides}",
+    "Corrected: {charted.soundings.size}, from {metres_text(least)} to {metres_text(greatest)} m deep",
+  ]
+  doubtful = all.count(reading => {
+    tides.rows_around(reading.time) is some((earlier, later))
+      and earlier.time < reading.time < later.time
+      and later.time - earlier.time > 1h * longest_likely_hours
+  })
+
+  if doubtful > 0 {
+    lines.push(
+      "Warning: the tide is a guess for {doubtful.with_noun("reading", "readings")}, between rows over {longest_likely_hours}h apart"
+    )
+  }
+
+  lines
+}

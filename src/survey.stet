@@ -1,0 +1,69 @@
+// Turns the boat's readings into soundings: depths at one water level, on a flat map.
+import ./earth { FlatMap, Position }
+import ./plane { Point }
+import ./tide
+import ./units { Depth, Height, MeasuredDepth }
+
+pub data Reading { line: Int, time: Moment, position: Position, depth: MeasuredDepth }
+pub data Sounding { at: Point, depth: Depth }
+
+pub type Survey {
+  pub readonly map: FlatMap,
+  pub readonly soundings: List<Sounding>,
+  // How many readings were left out because the tide table doesn't cover their time.
+  pub readonly outside_tides: Int,
+}
+  claim @soundings.size > 0
+
+pub type SurveyError = no_readings | all_outside_tides(Int) | too_far(line: Int)
+
+SurveyError is Shown {
+  fn text(self) -> Text {
+    match self {
+      :no_readings => "there are no readings"
+      :all_outside_tides(count) => "nothing to chart: {count.with_noun("reading", "readings")}, all outside the tide table's times"
+      :too_far(line) => "line {line}: the position is over 100 km from the middle of the survey"
+    }
+  }
+}
+
+pub fn Survey.new(readings: [Reading], tides: tide.Table, level: Height) -> Survey {
+  spec covered = readings.filter(reading => tides.covers(reading.time))
+  claim if succeeds {
+    result.outside_tides == readings.count(reading => not tides.covers(reading.time))
+  }
+
+  // Each of the others becomes one sounding, at its own place and corrected for its own time.
+  claim if succeeds {
+    result.soundings.size == covered.size and every i, reading in covered {
+      result.map.point(reading.position) == result.soundings[i].at
+        and tides.correct(reading.depth, reading.time, level) == result.soundings[i].depth
+    }
+  }
+
+  if readings.is_empty() { fail SurveyError.no_readings }
+  inside = readings.filter(reading => tides.covers(reading.time))
+  if inside.is_empty() { fail SurveyError.all_outside_tides(readings.size) }
+
+  map = FlatMap(earth.middle(inside.map(reading => reading.position)))
+  var soundings = List<Sounding>()
+  for done, reading in inside {
+    invariant soundings.size == done
+    invariant every i in 0..done {
+      map.point(inside[i].position) == soundings[i].at
+        and tides.correct(inside[i].depth, inside[i].time, level) == soundings[i].depth
+    }
+
+    at = map.point(reading.position) else fail SurveyError.too_far(reading.line)
+    depth = tides.correct(reading.depth, reading.time, level) else panic("the table covers it")
+    soundings.push(Sounding { at, depth })
+  }
+
+  Survey { map, soundings, outside_tides: readings.size - inside.size }
+}
+
+// Returns the least depth and the greatest.
+pub fn Survey.depth_range(self) -> (Depth, Depth) {
+  depths = @soundings.map(sounding => sounding.depth)
+  (depths.min() else never, depths.max() else never)
+}
