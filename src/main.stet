@@ -4,18 +4,25 @@ import io
 import system
 import ./input
 import ./report
+import ./seabed { Seabed }
 import ./survey { Survey }
 import ./units { HeightInMetres, millimetres }
+
+type GapInMetres = Decimal(2) where 0.01 <= it <= 200_000, "must be from 0.01 to 200,000 metres"
 
 // Draws a contoured chart for a diver's slate from a boat's depth readings.
 data Options {
   readings: cli.File,           // CSV with time, latitude, longitude and depth
   tides: cli.File,              // CSV with time and height
+  max_gap: GapInMetres = 30,    // leave water blank where readings are further apart than this
   level: HeightInMetres = 0.0,  // show depths for a tide this high above the table's datum
 }
 
 Options is cli.Cli {
-  readings as "READINGS", tides as "--tides FILE", level as "--level METRES"
+  readings as "READINGS",
+  tides as "--tides FILE",
+  max_gap as "--max-gap METRES",
+  level as "--level METRES"
 }
 
 table Trouble | exit_code: u8 {
@@ -42,7 +49,9 @@ fn run(options: Options) {
     fail bad_input(options.readings, "{e}")
   }
 
-  io.print_error(report.readings(readings, tides, charted).join("\n"))
+  bed = Seabed(charted.soundings, options.max_gap.units)
+  lines = report.readings(readings, tides, charted) + report.triangles(bed)
+  io.print_error(lines.join("\n"))
 }
 
 fn main() -> u8 {

@@ -38,7 +38,7 @@ test "readings outside the tide table are left out and counted" with scenarios {
       "Corrected: 4, from 3 to 9 m deep",
     ]
     expect chart("--level 1.5").stderr.contains("from 4.5 to 10.5 m deep")
-    expect not chart().stderr.contains("Warning")
+    expect not chart("--max-gap 32").stderr.contains("Warning")
   })
 }
 
@@ -102,5 +102,15 @@ test "a bad tide table is refused" with scenarios {
     expect chart() == refusal(1, "tides: a tide table needs at least two different times")
     expect run_command("readings --tides nothing")
       == refusal(2, "\"nothing\": no such file or folder")
+  })
+}
+
+test "the gap limit decides which triangles are kept" with scenarios {
+  with_tool(() => {
+    expect chart("--max-gap 32").stderr
+      .contains("Triangles: 2, and 0 left blank for a gap over 32 m")
+    expect chart().stderr
+      .contains("Triangles: 0, and 2 left blank for a gap over 30 m\nWarning: no three")
+    expect chart("--max-gap 0").exit_code == 2
   })
 }

@@ -21,6 +21,7 @@ pub fn squared_distance(a: Point, b: Point) -> Int {
 // Whether p is strictly inside the circle through a, b and c, which run counterclockwise.
 pub fn is_in_circle(a: Point, b: Point, c: Point, p: Point) -> Bool {
   i128(squared_distance(p, a)) * turn(p, b, c)
-    + i128(squared_distance(p, b)) * turn(p, c, a)
-    + i128(squared_distance(p, c)) * turn(p, a, b) > 0
+      + i128(squared_distance(p, b)) * turn(p, c, a)
+      + i128(squared_distance(p, c)) * turn(p, a, b)
+    > 0
 }

@@ -1,5 +1,6 @@
 // Tells the team what became of their readings.
 import time { Timestamp }
+import ./seabed { Seabed }
 import ./survey { Reading, Survey }
 import ./tide
 import ./units { metres_text }
@@ -24,6 +25,20 @@ pub fn readings(all: [Reading], tides: tide.Table, charted: Survey) -> List<Text
   if doubtful > 0 {
     lines.push(
       "Warning: the tide is a guess for {doubtful.with_noun("reading", "readings")}, between rows over {longest_likely_hours}h apart"
+    )
+  }
+
+  lines
+}
+
+pub fn triangles(bed: Seabed) -> List<Text> {
+  var lines: List<Text> = [
+    "Repeats of a position, where the shallowest is used: {bed.repeats}",
+    "Triangles: {bed.triangles.size}, and {bed.too_wide} left blank for a gap over {metres_text(bed.max_gap * 10)} m",
+  ]
+  if bed.triangles.is_empty() {
+    lines.push(
+      "Warning: no three readings are close enough, and out of line, to draw contours between"
     )
   }
 
