@@ -2,12 +2,16 @@
 import ./delaunay
 import ./plane { Point, squared_distance, turn }
 import ./survey { Sounding }
+import ./units { Depth }
 
 // In centimetres. The largest is the width of the whole map.
 pub type Gap = Int where 1 <= it <= 2 * plane.max_coordinate
 
 // The corners run counterclockwise.
 pub data Triangle { a: Sounding, b: Sounding, c: Sounding } where turn(a.at, b.at, c.at) > 0
+
+pub fn Triangle.least_depth(self) -> Depth { min(@a.depth, min(@b.depth, @c.depth)) }
+pub fn Triangle.greatest_depth(self) -> Depth { max(@a.depth, max(@b.depth, @c.depth)) }
 
 pub spec fn is_within(from: Point, to: Point, limit: Int) -> Bool {
   (to.x - from.x) * (to.x - from.x) + (to.y - from.y) * (to.y - from.y) <= limit * limit

@@ -1,0 +1,163 @@
+// Cuts one triangle at one depth.
+//
+// Rounding a cut's ends to a grid could move them off their sides, and two close contours could
+// then cross. So only the fraction of the way along a side is rounded, and the spot is exact from
+// there.
+import ./plane { Point, turn }
+import ./seabed { Triangle }
+import ./survey { Sounding }
+import ./units { Depth }
+
+// How many steps each side is divided into.
+pub const steps = 1_000_000
+
+// Levels that are this many millimetres apart land on different steps, even on the steepest side.
+pub const least_interval = 100
+
+type Fine = Int where -steps * plane.max_coordinate <= it <= steps * plane.max_coordinate
+
+// A place on the flat map, in units of a centimetre divided by `steps`.
+pub data Spot { x: Fine, y: Fine }
+
+pub fn Spot.of(point: Point) -> Spot { Spot { x: point.x * steps, y: point.y * steps } }
+
+pub data Segment { from: Spot, to: Spot }
+
+// Returns how many steps along a side the depth passes `level`. A corner that's exactly at the
+// level counts as shallow, and no contour touches a corner.
+fn steps_along(from: Depth, to: Depth, level: Int) -> Int {
+  require min(from, to) <= level < max(from, to)
+  claim 0 < result < steps
+
+  // It's within two steps of where a straight slope between the two depths has that level.
+  claim (result * (to - from) - steps * (level - from)).abs() <= 2 * (to - from).abs()
+
+  (shallow, deep) = (min(from, to), max(from, to))
+  from_shallow = 1 + (level - shallow) * (steps - 2) / (deep - shallow)
+  if from < to { from_shallow } else { steps - from_shallow }
+}
+
+fn between(from: Point, to: Point, along: Int) -> Spot {
+  require 0 <= along <= steps
+
+  Spot { x: from.x * (steps - along) + to.x * along, y: from.y * (steps - along) + to.y * along }
+}
+
+pub fn passes(from: Sounding, to: Sounding, level: Int) -> Bool {
+  min(from.depth, to.depth) <= level < max(from.depth, to.depth)
+}
+
+// Returns the spot where a side passes `level`. It's the same from either end.
+pub fn crossing(from: Sounding, to: Sounding, level: Int) -> Spot {
+  require passes(from, to, level)
+
+  between(from.at, to.at, steps_along(from.depth, to.depth, level))
+}
+
+// Returns the part of a contour that's in the triangle, with the shallower water on its left.
+pub fn at_level(triangle: Triangle, level: Int) -> Segment? {
+  claim (result is none) == (triangle.least_depth() > level or triangle.greatest_depth() <= level)
+
+  (a, b, c) = (triangle.a, triangle.b, triangle.c)
+  match (a.depth <= level, b.depth <= level, c.depth <= level) {
+    (true, true, true) | (false, false, false) => none
+    (true, false, false) | (false, true, true) => around(a, b, c, level)
+    (false, true, false) | (true, false, true) => around(b, c, a, level)
+    (false, false, true) | (true, true, false) => around(c, a, b, level)
+  }
+}
+
+// Cuts off the corner a, which is alone on its side of the level.
+fn around(a: Sounding, b: Sounding, c: Sounding, level: Int) -> Segment {
+  require passes(a, b, level), passes(a, c, level)
+
+  (on_ab, on_ac) = (crossing(a, b, level), crossing(a, c, level))
+  if a.depth <= level {
+    Segment { from: on_ab, to: on_ac }
+  } else {
+    Segment { from: on_ac, to: on_ab }
+  }
+}
+
+// Is positive if the spot is to the left of the line, negative if it's to the right, and 0 on it.
+spec fn side(from: Spot, to: Spot, spot: Spot) -> Int {
+  (to.x - from.x) * (spot.y - from.y) - (to.y - from.y) * (spot.x - from.x)
+}
+
+// Within a triangle, a deeper contour lies wholly on the deep side of a shallower one, so they
+// neither cross nor touch.
+pub proof fn contours_never_meet(triangle: Triangle, shallow: Depth, deep: Depth) {
+  require deep - shallow >= least_interval
+  claim if at_level(triangle, shallow) is some(upper) and at_level(triangle, deep) is some(lower) {
+    side(upper.from, upper.to, lower.from) < 0 and side(upper.from, upper.to, lower.to) < 0
+  }
+
+  (a, b, c) = (triangle.a, triangle.b, triangle.c)
+  same_from_either_end(a, b, deep)
+  same_from_either_end(b, c, deep)
+  same_from_either_end(c, a, deep)
+  if passes(a, b, shallow) and passes(a, c, shallow) { stays_clear(a, b, c, shallow, deep) }
+  if passes(b, c, shallow) and passes(b, a, shallow) { stays_clear(b, c, a, shallow, deep) }
+  if passes(c, a, shallow) and passes(c, b, shallow) { stays_clear(c, a, b, shallow, deep) }
+}
+
+// Two triangles agree on where a contour crosses the side that they share.
+pub proof fn same_from_either_end(a: Sounding, b: Sounding, level: Int) {
+  claim if passes(a, b, level) { crossing(a, b, level) == crossing(b, a, level) }
+}
+
+// Wherever the deeper level crosses a side, that's to the right of the cut around a.
+proof fn stays_clear(a: Sounding, b: Sounding, c: Sounding, shallow: Depth, deep: Depth) {
+  require turn(a.at, b.at, c.at) > 0, deep - shallow >= least_interval
+  require passes(a, b, shallow), passes(a, c, shallow)
+
+  spec upper = around(a, b, c, shallow)
+  claim if passes(a, b, deep) { side(upper.from, upper.to, crossing(a, b, deep)) < 0 }
+  claim if passes(a, c, deep) { side(upper.from, upper.to, crossing(a, c, deep)) < 0 }
+  claim if passes(b, c, deep) { side(upper.from, upper.to, crossing(b, c, deep)) < 0 }
+
+  (j, k) = (steps_along(a.depth, b.depth, shallow), steps_along(a.depth, c.depth, shallow))
+  if passes(a, b, deep) {
+    levels_keep_their_order(a.depth, b.depth, shallow, deep)
+    sides_of_cut(a.at, b.at, c.at, j, k, steps_along(a.depth, b.depth, deep))
+  }
+
+  if passes(a, c, deep) {
+    levels_keep_their_order(a.depth, c.depth, shallow, deep)
+    sides_of_cut(a.at, b.at, c.at, j, k, steps_along(a.depth, c.depth, deep))
+  }
+
+  if passes(b, c, deep) {
+    sides_of_cut(a.at, b.at, c.at, j, k, steps_along(b.depth, c.depth, deep))
+  }
+}
+
+proof fn levels_keep_their_order(from: Depth, to: Depth, shallow: Depth, deep: Depth) {
+  require min(from, to) <= shallow, shallow + least_interval <= deep, deep < max(from, to)
+  claim if from < to { steps_along(from, to, shallow) < steps_along(from, to, deep) }
+  claim if from > to { steps_along(from, to, shallow) > steps_along(from, to, deep) }
+}
+
+// Says which side of a cut, from j steps along ab to k steps along ac, the step i of each side is
+// on.
+proof fn sides_of_cut(a: Point, b: Point, c: Point, j: Int, k: Int, i: Int) {
+  require turn(a, b, c) > 0, 0 < j < steps, 0 < k < steps, 0 < i < steps
+
+  spec p = between(a, b, j)
+  spec q = between(a, c, k)
+  claim if i > j { side(p, q, between(a, b, i)) < 0 }, if i < j { side(q, p, between(a, b, i)) < 0 }
+  claim if i > k { side(p, q, between(a, c, i)) < 0 }, if i < k { side(q, p, between(a, c, i)) < 0 }
+  claim side(p, q, between(b, c, i)) < 0
+
+  sign_of_side(p, q, between(a, b, i), turn(a, b, c), k * (j - i))
+  sign_of_side(p, q, between(a, c, i), turn(a, b, c), j * (k - i))
+  sign_of_side(p, q, between(b, c, i), turn(a, b, c), j * k - k * (steps - i) - j * i)
+  prove j * k - k * (steps - i) - j * i < 0
+}
+
+proof fn sign_of_side(p: Spot, q: Spot, spot: Spot, area: Int, share: Int) {
+  require area > 0, side(p, q, spot) == area * share
+  claim if share < 0 { side(p, q, spot) < 0 }, if share > 0 { side(q, p, spot) < 0 }
+
+  prove side(q, p, spot) == -side(p, q, spot)
+}
