@@ -21,8 +21,10 @@ pub fn join(segments: [Segment]) -> List<Line> {
   var is_used = List.filled(sorted.size, false), lines = List<Line>()
   for wants_head in [true, false] {
     invariant every line in lines { is_made_of(line, sorted) }
+
     for at, segment in sorted {
       invariant every line in lines { is_made_of(line, sorted) }
+
       if is_used[at] or (wants_head and ends.has(segment.from)) { continue }
       lines.push(follow(segment.from, sorted, edit is_used))
     }
@@ -39,6 +41,7 @@ fn follow(start: Spot, sorted: [Segment], edit is_used: [Bool]) -> Line {
   var line: Line = [start]
   loop {
     invariant line.size > 0 and is_made_of(line, sorted)
+
     at = unused_from(line[line.size - 1], sorted, is_used) else return line
     is_used[at] = true
     line.push(sorted[at].to)

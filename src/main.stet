@@ -2,25 +2,35 @@
 import cli
 import io
 import system
+import ./chart { Chart, Settings }
 import ./input
+import ./paper { Slate }
 import ./report
 import ./seabed { Seabed }
 import ./survey { Survey }
+import ./svg
 import ./units { HeightInMetres, millimetres }
 
 type GapInMetres = Decimal(2) where 0.01 <= it <= 200_000, "must be from 0.01 to 200,000 metres"
+type IntervalInMetres = Decimal(1) where 0.1 <= it <= 11_000, "must be from 0.1 to 11,000 metres"
 
 // Draws a contoured chart for a diver's slate from a boat's depth readings.
 data Options {
-  readings: cli.File,           // CSV with time, latitude, longitude and depth
-  tides: cli.File,              // CSV with time and height
-  max_gap: GapInMetres = 30,    // leave water blank where readings are further apart than this
+  readings: cli.File,  // CSV with time, latitude, longitude and depth
+  tides: cli.File,  // CSV with time and height
+  out: cli.File?,  // save the SVG here, instead of printing it
+  slate: Slate = Slate { width: 200, height: 150 },  // width and height in millimetres
+  interval: IntervalInMetres = 2,  // the depth from one contour to the next
+  max_gap: GapInMetres = 30,  // leave water blank where readings are further apart than this
   level: HeightInMetres = 0.0,  // show depths for a tide this high above the table's datum
 }
 
 Options is cli.Cli {
   readings as "READINGS",
   tides as "--tides FILE",
+  out as "-o --out FILE",
+  slate as "--slate WxH",
+  interval as "--interval METRES",
   max_gap as "--max-gap METRES",
   level as "--level METRES"
 }
@@ -28,6 +38,8 @@ Options is cli.Cli {
 table Trouble | exit_code: u8 {
   bad_input   | 1
   unreadable  | 2
+  bad_option  | 2
+  unwritable  | 3
 }
 
 data Failure { trouble: Trouble, message: Text }
@@ -42,15 +54,36 @@ fn bad_input(file: cli.File, reason: Str) -> Failure {
   Failure { trouble: :bad_input, message: "{file}: {reason}" }
 }
 
+fn refuse_to_overwrite(out: cli.File, inputs: [cli.File]) {
+  for file in inputs {
+    is_input = io.is_same_file(out.path(), file.path()) catch e {
+      fail Failure { trouble: :unwritable, message: "{e}" }
+    }
+
+    if is_input {
+      fail Failure { trouble: :bad_option, message: "--out would overwrite {file}" }
+    }
+  }
+}
+
 fn run(options: Options) {
   readings = load(options.readings, input.readings)
   tides = load(options.tides, input.tide_table)
+  if options.out is some(out) { refuse_to_overwrite(out, [options.readings, options.tides]) }
+
   charted = Survey(readings, tides, millimetres(options.level)) catch e {
     fail bad_input(options.readings, "{e}")
   }
 
   bed = Seabed(charted.soundings, options.max_gap.units)
-  lines = report.readings(readings, tides, charted) + report.triangles(bed)
+  settings = Settings { slate: options.slate, interval: options.interval.units * 100 }
+  drawn = Chart(charted, bed, settings)
+  picture = svg.draw(drawn)
+  io.save_or_print(options.out?.path(), add => add(picture)) catch e {
+    fail Failure { trouble: :unwritable, message: "couldn't write the chart: {e}" }
+  }
+
+  lines = report.readings(readings, tides, charted) + report.triangles(bed) + report.drawing(drawn)
   io.print_error(lines.join("\n"))
 }
 

@@ -1,5 +1,5 @@
 // These tests run the real main on a simulated machine.
-import server/scenarios { CommandResult, run_command, write_file }
+import server/scenarios { CommandResult, check_all_or_nothing, read_file, run_command, write_file }
 
 const tides = """
   time,height
@@ -112,5 +112,32 @@ test "the gap limit decides which triangles are kept" with scenarios {
     expect chart().stderr
       .contains("Triangles: 0, and 2 left blank for a gap over 30 m\nWarning: no three")
     expect chart("--max-gap 0").exit_code == 2
+  })
+}
+
+test "the chart is printed or saved, at the slate's size" with scenarios {
+  with_tool(() => {
+    printed = chart("--max-gap 32 --slate 100x150")
+    expect printed.stdout.contains(`width="100mm" height="150mm" viewBox="0 0 100 150"`)
+    expect printed.stderr.contains("Contours: 3, every 2 m")
+    expect chart("--max-gap 32 --slate 100x150 -o chart.svg")
+      == CommandResult { stderr: printed.stderr }
+    expect read_file("chart.svg") == printed.stdout
+    expect chart("--max-gap 32 --interval 0.5").stderr.contains("Contours: 12, every 0.5 m")
+  })
+}
+
+test "the chart never replaces an input" with scenarios {
+  with_tool(() => {
+    expect chart("-o ./tides") == refusal(2, "--out would overwrite tides")
+    expect read_file("tides") == tides
+    expect chart("-o nowhere/chart.svg").exit_code == 3
+  })
+}
+
+test "whatever fails, the saved chart is the old one or the new one" with scenarios {
+  with_tool(() => {
+    write_file("chart.svg", "old")
+    check_all_or_nothing("readings --tides tides -o chart.svg")
   })
 }

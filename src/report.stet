@@ -1,5 +1,6 @@
 // Tells the team what became of their readings.
 import time { Timestamp }
+import ./chart { Chart }
 import ./seabed { Seabed }
 import ./survey { Reading, Survey }
 import ./tide
@@ -43,4 +44,11 @@ pub fn triangles(bed: Seabed) -> List<Text> {
   }
 
   lines
+}
+
+pub fn drawing(drawn: Chart) -> List<Text> {
+  [
+    "Scale: 1:{drawn.view.scale.with_commas()}, on a slate of {drawn.settings.slate} mm",
+    "Contours: {drawn.contours.size}, every {metres_text(drawn.settings.interval)} m",
+  ]
 }

@@ -15,8 +15,10 @@ pub fn millimetres(metres: F64) -> Int {
 }
 
 // Returns millimetres as metres, with no more decimals than it needs.
-pub fn metres_text(millimetres: Int) -> Text {
-  Thousandths.units(millimetres).text().without_trailing_zeros()
+pub fn metres_text(millimetres: Int) -> Text { thousandths_text(millimetres) }
+
+pub fn thousandths_text(count: Int) -> Text {
+  Thousandths.units(count).text().without_trailing_zeros()
 }
 
 type Thousandths = Decimal(3)

@@ -1,0 +1,48 @@
+// Places on the slate, in micrometres from its top left corner.
+import ./units
+
+pub const mm = 1000
+
+pub data Place { x: Int, y: Int }
+pub data Rect { left: Int, top: Int, right: Int, bottom: Int }
+
+pub fn Rect.width(self) -> Int { @right - @left }
+pub fn Rect.height(self) -> Int { @bottom - @top }
+pub fn Rect.centre(self) -> Place { Place { x: (@left + @right) / 2, y: (@top + @bottom) / 2 } }
+
+pub fn Rect.grown(self, by: Int) -> Rect {
+  Rect { left: @left - by, top: @top - by, right: @right + by, bottom: @bottom + by }
+}
+
+pub fn Rect.has(self, place: Place) -> Bool {
+  @left <= place.x <= @right and @top <= place.y <= @bottom
+}
+
+// Returns a length in millimetres, which are the SVG's units.
+pub fn mm_text(length: Int) -> Text { units.thousandths_text(length) }
+
+// A side in millimetres, from a wrist slate to a wall chart.
+type Side = Int where 70 <= it <= 2000
+
+pub data Slate { width: Side, height: Side }
+
+pub Slate is Shown {
+  fn text(self) -> Text { "{@width}x{@height}" }
+}
+
+pub Slate is FromText {
+  misfit = "must be a width and a height from 70 to 2,000 mm, such as 200x150"
+
+  fn read(text: Str) -> Slate? {
+    (width, height) = text.cut('x')
+    Slate { width: try Side.of(try width.to_int()), height: try Side.of(try (try height).to_int()) }
+  }
+}
+
+// Returns the part that's drawn on. The margin is for trimming and sealing.
+pub fn Slate.inside(self) -> Rect {
+  Rect { left: 0, top: 0, right: @width * mm, bottom: @height * mm }.grown(-5 * mm)
+}
+
+expect Slate.read("100x150") == Slate { width: 100, height: 150 }
+expect Slate.read(each("", "100", "100x", "69x100", "100x2001", "100x100x100")) is none

@@ -1,0 +1,67 @@
+// Fits the flat map into a frame on the slate, with north up.
+import ./paper { Place, Rect, mm }
+import ./plane { Point }
+
+// The room between the frame and the outermost point, which that point's figure needs.
+pub const padding = 7 * mm
+
+const micrometres_per_centimetre = 10_000
+
+// A survey of a few metres, or of one point, is drawn no larger than 1:100.
+const closest_scale = 100
+
+// The scale is 1:`scale`.
+pub type View { pub readonly frame: Rect, pub readonly centre: Point, pub readonly scale: Int }
+  claim @scale >= closest_scale
+
+// Chooses the closest round scale that shows every point.
+pub fn View.new(points: [Point], frame: Rect) -> View {
+  require points.size > 0, frame.width() > 2 * padding + 1, frame.height() > 2 * padding + 1
+
+  (x, reach_x) = middle_and_reach(points.map(point => point.x))
+  (y, reach_y) = middle_and_reach(points.map(point => point.y))
+  needed = max(
+    (reach_x * micrometres_per_centimetre).ceil_div(frame.width() / 2 - padding),
+    (reach_y * micrometres_per_centimetre).ceil_div(frame.height() / 2 - padding),
+  )
+  View { frame, centre: Point { x, y }, scale: round_up_to_two_digits(max(needed, closest_scale)) }
+}
+
+// Returns the middle of some values, and how far they reach from it.
+fn middle_and_reach(values: [Int]) -> (Int, Int) {
+  require values.size > 0
+
+  (low, high) = (values.min() else never, values.max() else never)
+  middle = (low + high).floor_div(2)
+  (middle, high - middle)
+}
+
+fn round_up_to_two_digits(number: Int) -> Int {
+  claim result >= number
+
+  var unit = 1
+  while number > 100 * unit { unit *= 10 }
+  number.round_up(unit)
+}
+
+// Returns the length on the slate of a distance in centimetres.
+pub fn View.length(self, distance: Int) -> Int { distance * micrometres_per_centimetre / @scale }
+
+pub fn View.place(self, point: Point) -> Place {
+  middle = @frame.centre()
+  Place { x: middle.x + @length(point.x - @centre.x), y: middle.y - @length(point.y - @centre.y) }
+}
+
+test "north is up, east is right, and the scale is round" {
+  (southwest, northeast) = (Point { x: 0, y: 0 }, Point { x: 24_500, y: 10_000 })
+  view = View([southwest, northeast], Rect { left: 0, top: 0, right: 114 * mm, bottom: 100 * mm })
+  expect view.scale == 2500
+  expect view.place(southwest) == Place { x: 8 * mm, y: 70 * mm }
+  expect view.place(northeast) == Place { x: 106 * mm, y: 30 * mm }
+}
+
+test "every point is inside the frame" (first: Point, others: List<Point>, slate: paper.Slate) {
+  points = others + [first]
+  view = View(points, slate.inside())
+  expect points.all(point => slate.inside().grown(-padding).has(view.place(point)))
+}
