@@ -4,7 +4,7 @@ import ./chart { Chart }
 import ./contours { Contour, Interval }
 import ./cut
 import ./lines { Line }
-import ./paper { Rect, mm_text }
+import ./paper { Rect, mm, mm_text }
 import ./plane { Point }
 import ./view { View }
 
@@ -34,12 +34,31 @@ fn water(chart: Chart) -> Html {
   origin = chart.view.place(Point { x: 0, y: 0 })
   zoom = 1000.0 / F64(chart.view.scale)
   transform = "matrix({zoom} 0 0 {-zoom} {mm_text(origin.x)} {mm_text(origin.y)})"
+  surveyed = outline_data(chart.areas.surveyed)
+  dashes = "{on_map(900, chart.view)} {on_map(700, chart.view)}"
   paths = chart.contours.map(contour => contour_path(contour, chart.settings.interval, chart.view))
   """
     <g id="water" transform="{transform}" fill="none" stroke-linecap="round" stroke-linejoin="round">
+    {stipple("sparse", 2000, 110, chart.view)}
+    {stipple("dense", 900, 150, chart.view)}
+    <path id="surveyed" fill="url(#sparse)" d="{surveyed}"/>
+    <path id="shallows" fill="url(#dense)" d="{outline_data(chart.areas.shallows)}"/>
+    <path id="limit" stroke="black" stroke-width="{on_map(130, chart.view)}" stroke-dasharray="{dashes}" d="{surveyed}"/>
     <g id="contours" stroke="black">
     {paths}</g>
     </g>
+    """
+}
+
+// Staggered black dots stand in for gray.
+fn stipple(id: Literal, pitch: Int, radius: Int, view: View) -> Html {
+  (size, near, far, r) =
+    (mm_text(pitch), mm_text(pitch / 4), mm_text(3 * pitch / 4), mm_text(radius))
+  """
+    <pattern id="{id}" width="{size}" height="{size}" patternUnits="userSpaceOnUse" patternTransform="scale({on_map(mm, view)})">
+    <rect width="{size}" height="{size}" fill="white"/>
+    <circle cx="{near}" cy="{near}" r="{r}" fill="black"/><circle cx="{far}" cy="{far}" r="{r}" fill="black"/>
+    </pattern>
     """
 }
 
@@ -58,6 +77,8 @@ type Micrometres = Decimal(6)
 
 // A Spot's unit, as a fraction of a metre.
 type SpotUnits = Decimal(8)
+
+fn outline_data(outlines: [Line]) -> Text { outlines.map(line => path_data(line) + "Z").join("") }
 
 fn path_data(line: Line) -> Text {
   var data = ""
