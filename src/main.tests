@@ -141,3 +141,12 @@ test "whatever fails, the saved chart is the old one or the new one" with scenar
     check_all_or_nothing("readings --tides tides -o chart.svg")
   })
 }
+
+test "a shallow reading between deep ones gets the figure, corrected for the tide" with scenarios {
+  with_tool(() => {
+    write_file("readings", "{readings}\n2027-01-04T23:00:00Z,0.0002,0.000199,2.29")
+    drawn = chart().stdout
+    expect drawn.contains(">0.7</text>") and drawn.count(">9.0</text>") == 1
+    expect not drawn.contains(">-")  // The shallower readings are outside the tide table.
+  })
+}

@@ -4,7 +4,16 @@ import ./units
 pub const mm = 1000
 
 pub data Place { x: Int, y: Int }
-pub data Rect { left: Int, top: Int, right: Int, bottom: Int }
+pub data Rect { left: Int, top: Int, right: Int, bottom: Int } where left <= right and top <= bottom
+
+pub fn Rect.around(centre: Place, width: Int, height: Int) -> Rect {
+  Rect {
+    left: centre.x - width / 2,
+    top: centre.y - height / 2,
+    right: centre.x + width / 2,
+    bottom: centre.y + height / 2,
+  }
+}
 
 pub fn Rect.width(self) -> Int { @right - @left }
 pub fn Rect.height(self) -> Int { @bottom - @top }
@@ -16,6 +25,12 @@ pub fn Rect.grown(self, by: Int) -> Rect {
 
 pub fn Rect.has(self, place: Place) -> Bool {
   @left <= place.x <= @right and @top <= place.y <= @bottom
+}
+
+// Whether there's less than `gap` of clear space between the two, both across and down.
+pub fn Rect.is_nearer(self, other: Rect, gap: Int) -> Bool {
+  max(@left, other.left) - min(@right, other.right) < gap
+    and max(@top, other.top) - min(@bottom, other.bottom) < gap
 }
 
 // Returns a length in millimetres, which are the SVG's units.

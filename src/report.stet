@@ -50,5 +50,6 @@ pub fn drawing(drawn: Chart) -> List<Text> {
   [
     "Scale: 1:{drawn.view.scale.with_commas()}, on a slate of {drawn.settings.slate} mm",
     "Contours: {drawn.contours.size}, every {metres_text(drawn.settings.interval)} m",
+    "Depth figures: {drawn.figures.size}",
   ]
 }

@@ -3,17 +3,20 @@ import markup
 import ./chart { Chart }
 import ./contours { Contour, Interval }
 import ./cut
+import ./figures { Figure }
 import ./lines { Line }
-import ./paper { Rect, mm, mm_text }
+import ./paper { Place, Rect, mm, mm_text }
 import ./plane { Point }
 import ./view { View }
 
 pub fn draw(chart: Chart) -> Text {
   (width, height) = (chart.settings.slate.width, chart.settings.slate.height)
   page: Html = """
-    <svg xmlns="http://www.w3.org/2000/svg" width="{width}mm" height="{height}mm" viewBox="0 0 {width} {height}">
+    <svg xmlns="http://www.w3.org/2000/svg" width="{width}mm" height="{height}mm" viewBox="0 0 {width} {height}" font-family="Helvetica, Arial, Liberation Sans, sans-serif">
     <rect width="{width}" height="{height}" fill="white"/>
     {water(chart)}
+    <g id="figures" font-weight="bold" font-style="italic" text-anchor="middle">
+    {chart.figures.map(figure)}</g>
     <g fill="none" stroke="black" stroke-width="0.4">{rect(chart.view.frame)}</g>
     </svg>
 
@@ -26,6 +29,25 @@ fn rect(area: Rect) -> Html {
   """
     <rect x="{x}" y="{y}" width="{mm_text(area.width())}" height="{mm_text(area.height())}"/>
     """
+}
+
+// Writes text whose capitals and digits are centred on the place's height.
+fn text(words: Str, at: Place, size: Int) -> Html {
+  """
+    <text x="{mm_text(at.x)}" y="{mm_text(at.y + size * 36 / 100)}" font-size="{mm_text(size)}">{words}</text>
+    """
+}
+
+// A number on a white patch, so that no dot or line can be read as a part of it.
+fn number(digits: Str, at: Place, size: Int) -> Html {
+  """
+    <g fill="white">{rect(figures.area_of(digits, at, size))}</g>{text(digits, at, size)}
+
+    """
+}
+
+fn figure(chosen: Figure) -> Html {
+  number(figures.rounded(chosen.depth).text(), chosen.area.centre(), figures.font_size)
 }
 
 // This group is in metres on the flat map, and the viewer scales it. That way each spot is written

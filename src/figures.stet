@@ -1,0 +1,127 @@
+// Chooses which depths are printed as figures.
+import ./paper { Place, Rect, mm }
+import ./units { Depth }
+
+// A sounding's bid for space: where it was taken, and the area that its figure would cover.
+pub data Candidate { at: Place, area: Rect, depth: Depth }
+
+pub data Figure { area: Rect, depth: Depth }
+
+// Figures compete if there's less clear space than this between them.
+const clearance = 7 * mm
+
+pub const font_size = 3 * mm
+
+spec fn compete(a: Rect, b: Rect) -> Bool {
+  not (a.right + clearance <= b.left
+    or b.right + clearance <= a.left
+    or a.bottom + clearance <= b.top
+    or b.bottom + clearance <= a.top)
+}
+
+fn is_crowding(a: Rect, b: Rect) -> Bool {
+  claim result == compete(a, b)
+
+  a.is_nearer(b, clearance)
+}
+
+pub fn choose(candidates: [Candidate]) -> List<Figure> {
+  // Figures never crowd each other.
+  claim every j in 0..result.size {
+    every i in 0..j { not compete(result[i].area, result[j].area) }
+  }
+
+  // A sounding only loses its space to a figure that's at least as shallow.
+  claim every candidate in candidates {
+    any figure in result {
+      figure.depth <= candidate.depth and compete(figure.area, candidate.area)
+    }
+  }
+
+  // No figure is printed over a sounding that's shallower than it says.
+  claim every figure in result {
+    every candidate in candidates {
+      if figure.area.has(candidate.at) { figure.depth <= candidate.depth }
+    }
+  }
+
+  // Each figure is a real depth, from that place.
+  claim every figure in result {
+    any candidate in candidates {
+      candidate.depth == figure.depth
+        and (candidate.area == figure.area or figure.area.has(candidate.at))
+    }
+  }
+
+  winners(candidates)
+    .map(winner => Figure { area: winner.area, depth: least_under(winner, candidates) })
+}
+
+// Gives out the space, shallowest first.
+fn winners(candidates: [Candidate]) -> List<Candidate> {
+  claim every j in 0..result.size {
+    every i in 0..j { not compete(result[i].area, result[j].area) }
+  }
+
+  claim every candidate in candidates {
+    any winner in result {
+      winner.depth <= candidate.depth and compete(winner.area, candidate.area)
+    }
+  }
+
+  claim every winner in result { candidates.has(winner) }
+
+  queue = candidates.sorted_by(candidate => candidate.depth)
+  var kept = List<Candidate>()
+  for at, candidate in queue {
+    invariant every winner in kept {
+      every i in at..queue.size { winner.depth <= queue[i].depth }
+    }
+
+    invariant every i in 0..at {
+      any winner in kept {
+        winner.depth <= queue[i].depth and compete(winner.area, queue[i].area)
+      }
+    }
+
+    if not kept.any(winner => is_crowding(winner.area, candidate.area)) { kept.push(candidate) }
+  }
+
+  kept
+}
+
+// A winner can lie over a shallower sounding, which lost to a still shallower one further off.
+// Printing the winner's own depth there would hide it.
+fn least_under(winner: Candidate, candidates: [Candidate]) -> Depth {
+  claim result <= winner.depth
+  claim every other in candidates {
+    if winner.area.has(other.at) { result <= other.depth }
+  }
+
+  claim result == winner.depth
+    or any other in candidates { winner.area.has(other.at) and other.depth == result }
+
+  var least = winner.depth
+  for other in candidates {
+    if winner.area.has(other.at) { least = min(least, other.depth) }
+  }
+
+  least
+}
+
+pub type Tenths = Decimal(1)
+
+// Returns a depth in metres, as it's printed.
+pub fn rounded(depth: Depth) -> Tenths {
+  // It's never deeper than the sounding, and less than 10 cm shallower.
+  claim depth - 100 < result.units * 100 <= depth
+
+  Tenths.units(depth.floor_div(100))
+}
+
+// Returns the area that a number covers, in Helvetica or a font as narrow.
+pub fn area_of(number: Str, centre: Place, size: Int = font_size) -> Rect {
+  narrow = number.bytes.count(byte => not byte.is_digit())
+  width = size * (56 * (number.size - narrow) + 33 * narrow + 20) / 100
+  Rect.around(centre, width, size * 95 / 100)
+}
