@@ -1,6 +1,7 @@
 // Reads the team's CSV files. Columns are found by name, and any others are ignored.
 import csv
 import ./earth { Latitude, Longitude, Position }
+import ./sites { Site }
 import ./survey { Reading }
 import ./tide
 import ./units { DepthInMetres, HeightInMetres, millimetres }
@@ -10,6 +11,10 @@ ReadingRow is csv.Csv
 
 data TideRow { time: Moment, height: HeightInMetres }
 TideRow is csv.Csv
+
+type Name = Text where not it.is_blank(), "can't be blank"
+data SiteRow { name: Name, latitude: Latitude, longitude: Longitude }
+SiteRow is csv.Csv
 
 pub fn readings(text: Str) -> List<Reading> {
   var found = List<Reading>()
@@ -28,6 +33,26 @@ pub fn tide_table(text: Str) -> tide.Table {
   })
 
   tide.Table(rows)
+}
+
+pub fn dive_sites(text: Str) -> List<Site> {
+  var found = List<Site>()
+  each_row<SiteRow>(text, (row, line) => {
+    position = Position { latitude: row.latitude, longitude: row.longitude }
+    found.push(Site { line, name: one_line(row.name), position })
+  })
+
+  found
+}
+
+// Turns line breaks and other control characters into spaces.
+pub fn one_line(text: Str) -> Text {
+  var safe = ""
+  for char in text.chars {
+    safe.push_char(if char.is_unsafe_to_print() { ' ' } else { char })
+  }
+
+  safe.words().list().join(" ")
 }
 
 // Passes each row to `handle`, along with its line number.

@@ -7,6 +7,7 @@ import ./input
 import ./paper { Slate }
 import ./report
 import ./seabed { Seabed }
+import ./sites { Site, Variation }
 import ./survey { Survey }
 import ./svg
 import ./units { HeightInMetres, millimetres }
@@ -18,21 +19,25 @@ type IntervalInMetres = Decimal(1) where 0.1 <= it <= 11_000, "must be from 0.1 
 data Options {
   readings: cli.File,  // CSV with time, latitude, longitude and depth
   tides: cli.File,  // CSV with time and height
+  sites: cli.File?,  // CSV with name, latitude and longitude
   out: cli.File?,  // save the SVG here, instead of printing it
   slate: Slate = Slate { width: 200, height: 150 },  // width and height in millimetres
   interval: IntervalInMetres = 2,  // the depth from one contour to the next
   max_gap: GapInMetres = 30,  // leave water blank where readings are further apart than this
   level: HeightInMetres = 0.0,  // show depths for a tide this high above the table's datum
+  variation: Variation?,  // give magnetic bearings, for a compass that points this far east of true
 }
 
 Options is cli.Cli {
   readings as "READINGS",
   tides as "--tides FILE",
+  sites as "--sites FILE",
   out as "-o --out FILE",
   slate as "--slate WxH",
   interval as "--interval METRES",
   max_gap as "--max-gap METRES",
-  level as "--level METRES"
+  level as "--level METRES",
+  variation as "--variation DEGREES"
 }
 
 table Trouble | exit_code: u8 {
@@ -54,8 +59,10 @@ fn bad_input(file: cli.File, reason: Str) -> Failure {
   Failure { trouble: :bad_input, message: "{file}: {reason}" }
 }
 
-fn refuse_to_overwrite(out: cli.File, inputs: [cli.File]) {
-  for file in inputs {
+fn refuse_to_overwrite(options: Options) {
+  out = options.out else return
+  for named in [some(options.readings), some(options.tides), options.sites] {
+    file = named else continue
     is_input = io.is_same_file(out.path(), file.path()) catch e {
       fail Failure { trouble: :unwritable, message: "{e}" }
     }
@@ -69,7 +76,8 @@ fn refuse_to_overwrite(out: cli.File, inputs: [cli.File]) {
 fn run(options: Options) {
   readings = load(options.readings, input.readings)
   tides = load(options.tides, input.tide_table)
-  if options.out is some(out) { refuse_to_overwrite(out, [options.readings, options.tides]) }
+  planned = if options.sites is some(file) { load(file, input.dive_sites) } else { List<Site>() }
+  refuse_to_overwrite(options)
 
   charted = Survey(readings, tides, millimetres(options.level)) catch e {
     fail bad_input(options.readings, "{e}")
@@ -83,7 +91,10 @@ fn run(options: Options) {
     fail Failure { trouble: :unwritable, message: "couldn't write the chart: {e}" }
   }
 
-  lines = report.readings(readings, tides, charted) + report.triangles(bed) + report.drawing(drawn)
+  lines = report.readings(readings, tides, charted)
+    + report.triangles(bed)
+    + report.drawing(drawn)
+    + report.legs(planned, sites.every_pair(planned, options.variation), options.variation)
   io.print_error(lines.join("\n"))
 }
 

@@ -18,10 +18,21 @@ const readings = """
   2027-01-05T00:00:01Z,0.0001,0.0001,0.1
   """
 
+const dive_sites = """
+  name,latitude,longitude
+  Mooring,0.0000,0.0001
+  "Nooks & <Crannies>",0.0002,0.0001
+  """
+
 const header = "time,latitude,longitude,depth\n"
 
 fn with_tool(scene: fn()) {
-  scenarios.run(main, autostart: false, files: [("readings", readings), ("tides", tides)], scene)
+  scenarios.run(
+    main,
+    autostart: false,
+    files: [("readings", readings), ("tides", tides), ("sites", dive_sites)],
+    scene,
+  )
 }
 
 fn chart(options: Str = "") -> CommandResult { run_command("readings --tides tides {options}") }
@@ -131,6 +142,7 @@ test "the chart never replaces an input" with scenarios {
   with_tool(() => {
     expect chart("-o ./tides") == refusal(2, "--out would overwrite tides")
     expect read_file("tides") == tides
+    expect chart("--sites sites -o sites") == refusal(2, "--out would overwrite sites")
     expect chart("-o nowhere/chart.svg").exit_code == 3
   })
 }
@@ -148,5 +160,21 @@ test "a shallow reading between deep ones gets the figure, corrected for the tid
     drawn = chart().stdout
     expect drawn.contains(">0.7</text>") and drawn.count(">9.0</text>") == 1
     expect not drawn.contains(">-")  // The shallower readings are outside the tide table.
+  })
+}
+
+test "the report gives the sites and the legs between them" with scenarios {
+  with_tool(() => {
+    expect chart("--sites sites --variation -7.2").stderr.lines().last_items(5) == [
+      "Site A: Mooring",
+      "Site B: Nooks & <Crannies>",
+      "Magnetic, variation 7.2°W",
+      "Leg   Out   Back  Distance",
+      "A-B   007°  187°      22 m",
+    ]
+    write_file("sites", "name,lat,lon\n\"Two\nlines\",0,0\n")
+    expect chart("--sites sites").stderr.ends_with("Site A: Two lines\n")
+    write_file("sites", "name,lat,lon\n ,0,0\n")
+    expect chart("--sites sites") == refusal(1, "sites: name: can't be blank, on line 2")
   })
 }

@@ -2,6 +2,7 @@
 import time { Timestamp }
 import ./chart { Chart }
 import ./seabed { Seabed }
+import ./sites { Leg, Site, Variation }
 import ./survey { Reading, Survey }
 import ./tide
 import ./units { metres_text }
@@ -52,4 +53,11 @@ pub fn drawing(drawn: Chart) -> List<Text> {
     "Contours: {drawn.contours.size}, every {metres_text(drawn.settings.interval)} m",
     "Depth figures: {drawn.figures.size}",
   ]
+}
+
+pub fn legs(planned: [Site], all: [Leg], variation: Variation?) -> List<Text> {
+  var lines = List<Text>()
+  for index, site in planned { lines.push("Site {sites.letter(index)}: {site.name}") }
+  if all.is_empty() { return lines }
+  lines + [sites.heading(variation), sites.column_names()] + all.map(leg => leg.row())
 }
