@@ -85,7 +85,10 @@ fn run(options: Options) {
 
   bed = Seabed(charted.soundings, options.max_gap.units)
   settings = Settings { slate: options.slate, interval: options.interval.units * 100 }
-  drawn = Chart(charted, bed, settings)
+  drawn = Chart(charted, bed, planned, settings) catch e {
+    fail Failure { trouble: :bad_input, message: "{e}" }
+  }
+
   picture = svg.draw(drawn)
   io.save_or_print(options.out?.path(), add => add(picture)) catch e {
     fail Failure { trouble: :unwritable, message: "couldn't write the chart: {e}" }

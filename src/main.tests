@@ -178,3 +178,21 @@ test "the report gives the sites and the legs between them" with scenarios {
     expect chart("--sites sites") == refusal(1, "sites: name: can't be blank, on line 2")
   })
 }
+
+test "a site on the shallowest reading doesn't cost it its figure" with scenarios {
+  with_tool(() => {
+    write_file("readings", "{readings}\n2027-01-04T23:00:00Z,0.0002,0.0001,2.29")
+    drawn = chart("--sites sites").stdout
+    expect drawn.contains(">0.7</text>")
+      and drawn.contains(">A</text>")
+      and drawn.contains(">B</text>")
+  })
+}
+
+test "a site that's far from the survey is refused" with scenarios {
+  with_tool(() => {
+    write_file("sites", "name,lat,lon\nTypo,0,10\n")
+    expect chart("--sites sites")
+      == refusal(1, "the site on line 2 is over 100 km from the middle of the survey")
+  })
+}

@@ -23,6 +23,14 @@ pub fn Rect.grown(self, by: Int) -> Rect {
   Rect { left: @left - by, top: @top - by, right: @right + by, bottom: @bottom + by }
 }
 
+pub fn Rect.moved(self, by: Place) -> Rect {
+  Rect { left: @left + by.x, top: @top + by.y, right: @right + by.x, bottom: @bottom + by.y }
+}
+
+pub fn Rect.holds(self, other: Rect) -> Bool {
+  @left <= other.left and other.right <= @right and @top <= other.top and other.bottom <= @bottom
+}
+
 pub fn Rect.has(self, place: Place) -> Bool {
   @left <= place.x <= @right and @top <= place.y <= @bottom
 }

@@ -5,6 +5,7 @@ import ./contours { Contour, Interval }
 import ./cut
 import ./figures { Figure }
 import ./lines { Line }
+import ./marks { Mark }
 import ./paper { Place, Rect, mm, mm_text }
 import ./plane { Point }
 import ./view { View }
@@ -15,6 +16,8 @@ pub fn draw(chart: Chart) -> Text {
     <svg xmlns="http://www.w3.org/2000/svg" width="{width}mm" height="{height}mm" viewBox="0 0 {width} {height}" font-family="Helvetica, Arial, Liberation Sans, sans-serif">
     <rect width="{width}" height="{height}" fill="white"/>
     {water(chart)}
+    <g id="sites" font-weight="bold" text-anchor="middle">
+    {chart.marks.map(leader)}{chart.marks.map(site)}</g>
     <g id="figures" font-weight="bold" font-style="italic" text-anchor="middle">
     {chart.figures.map(figure)}</g>
     <g fill="none" stroke="black" stroke-width="0.4">{rect(chart.view.frame)}</g>
@@ -48,6 +51,22 @@ fn number(digits: Str, at: Place, size: Int) -> Html {
 
 fn figure(chosen: Figure) -> Html {
   number(figures.rounded(chosen.depth).text(), chosen.area.centre(), figures.font_size)
+}
+
+fn leader(mark: Mark) -> Html {
+  (from, to) = (mark.at, mark.badge.centre())
+  """
+    <path d="M{mm_text(from.x)} {mm_text(from.y)}L{mm_text(to.x)} {mm_text(to.y)}" stroke="black" stroke-width="0.4"/>
+
+    """
+}
+
+fn site(mark: Mark) -> Html {
+  """
+    <circle cx="{mm_text(mark.at.x)}" cy="{mm_text(mark.at.y)}" r="{mm_text(marks.dot_radius - 150)}" stroke="white" stroke-width="0.3"/>
+    {rect(mark.badge)}<g fill="white">{text(mark.letter, mark.badge.centre(), marks.badge_font_size)}</g>
+
+    """
 }
 
 // This group is in metres on the flat map, and the viewer scales it. That way each spot is written

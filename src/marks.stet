@@ -1,0 +1,63 @@
+// Puts the dive sites on the chart: a dot at each, with its letter nearby.
+import ./paper { Place, Rect, mm }
+import ./sites
+
+pub const dot_radius = 1300
+pub const badge_font_size = 3200
+
+pub data Mark { at: Place, letter: Text, badge: Rect }
+
+// The failure for sites that leave no room for their letters.
+pub data Crowded {}
+
+pub fn dot_area(at: Place) -> Rect { Rect.around(at, 2 * dot_radius, 2 * dot_radius) }
+
+// Moves a figure off any dots. A site is often on the shallowest spot, and a diver needs both. If
+// there's no room close by, the figure stays where it is.
+pub fn step_aside(figure: Rect, dots: [Rect], frame: Rect) -> Rect {
+  nearest_room(figure, dots, frame, 0, 6 * mm) else figure
+}
+
+// Finds room for each site's letter, clear of the dots, the figures and the other letters.
+pub fn place(dots: [Place], figures: [Rect], frame: Rect) -> List<Mark> {
+  var taken = dots.map(dot_area) + figures, placed = List<Mark>()
+  for index, at in dots {
+    letter = sites.letter(index)
+    wanted = Rect.around(at, badge_font_size * (letter.size * 95 + 30) / 100, 4 * mm)
+    badge = nearest_room(wanted, taken, frame, mm / 2, longest_move) else fail Crowded {}
+    taken.push(badge)
+    placed.push(Mark { at, letter, badge })
+  }
+
+  placed
+}
+
+const longest_move = 25 * mm
+
+// Moves of whole half millimetres, shortest first.
+const moves: List<Place> = list_moves()
+
+fn list_moves() -> List<Place> {
+  var all = List<Place>()
+  for y in -longest_move..=longest_move by mm / 2 {
+    for x in -longest_move..=longest_move by mm / 2 { all.push(Place { x, y }) }
+  }
+
+  all.sorted_by(move => move.x * move.x + move.y * move.y)
+}
+
+// Returns the area after the shortest move that leaves it in the frame, and `gap` clear of all
+// that's taken.
+fn nearest_room(area: Rect, taken: [Rect], frame: Rect, gap: Int, reach: Int) -> Rect? {
+  claim if result is some(room) {
+    frame.holds(room) and not taken.any(other => other.is_nearer(room, gap))
+  }
+
+  for move in moves {
+    if move.x * move.x + move.y * move.y > reach * reach { break }
+    room = area.moved(move)
+    if frame.holds(room) and not taken.any(other => other.is_nearer(room, gap)) { return room }
+  }
+
+  none
+}
