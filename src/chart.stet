@@ -2,14 +2,23 @@
 import ./areas { Areas }
 import ./contours { Contour, Interval }
 import ./figures { Candidate, Figure }
+import ./layout { Layout, Placed }
+import ./legend { Key }
 import ./marks { Mark }
 import ./paper { Rect, Slate }
 import ./seabed { Seabed }
-import ./sites { Site }
+import ./sites { Leg, Site, Variation }
 import ./survey { Survey }
+import ./units { Height }
 import ./view { View }
 
-pub data Settings { slate: Slate, interval: Interval }
+pub data Settings {
+  title: Text,
+  slate: Slate,
+  level: Height,
+  interval: Interval,
+  variation: Variation?,
+}
 
 // The shallows reach to the first contour that's at least 5 m deep.
 pub fn Settings.shallows(self) -> Int { Int(5000).round_up(@interval) }
@@ -21,15 +30,19 @@ pub data Chart {
   contours: List<Contour>,
   figures: List<Figure>,
   marks: List<Mark>,
+  legend: List<Placed>,
+  // The legs that the slate has room for.
+  legs: List<Leg>,
 }
 
-pub type ChartError = site_too_far(line: Int) | sites_crowded
+pub type ChartError = site_too_far(line: Int) | sites_crowded | slate_too_small
 
 ChartError is Shown {
   fn text(self) -> Text {
     match self {
       :site_too_far(line) => "the site on line {line} is over 100 km from the middle of the survey"
       :sites_crowded => "the sites are too crowded to letter: use a larger --slate, or fewer sites"
+      :slate_too_small => "the slate has no room for both the map and its legend: use a larger --slate, or fewer sites"
     }
   }
 }
@@ -39,7 +52,8 @@ pub fn Chart.new(charted: Survey, bed: Seabed, planned: [Site], settings: Settin
     charted.map.point(site.position) else fail ChartError.site_too_far(site.line)
   })
 
-  view = View(charted.soundings.map(sounding => sounding.at) + site_points, settings.slate.inside())
+  (shared, legs) = share_slate(settings, bed, planned)
+  view = View(charted.soundings.map(sounding => sounding.at) + site_points, shared.map)
 
   // Figures get their space first, and everything that can move fits around them.
   dots = site_points.map(point => view.place(point))
@@ -59,6 +73,37 @@ pub fn Chart.new(charted: Survey, bed: Seabed, planned: [Site], settings: Settin
     contours: contours.at_intervals(bed, settings.interval),
     figures: chosen,
     marks: lettered,
+    legend: shared.legend,
+    legs,
+  }
+}
+
+// Lists the leg between every two sites if that leaves the map over half of the slate, or costs it
+// nothing. Otherwise it lists the leg from each site to the next.
+fn share_slate(settings: Settings, bed: Seabed, planned: [Site]) -> (Layout, List<Leg>) {
+  key = Key {
+    title: settings.title,
+    level: settings.level,
+    interval: settings.interval,
+    shallows: settings.shallows(),
+    max_gap: bed.max_gap * 10,
+  }
+
+  route = sites.in_order(planned, settings.variation)
+  short = Layout.of(
+    settings.slate,
+    key.entries() + legend.site_entries(planned, route, settings.variation),
+  ) else fail ChartError.slate_too_small
+
+  pairs = sites.every_pair(planned, settings.variation)
+  whole = settings.slate.inside()
+  enough = min(short.map_area(), whole.width() * whole.height() * 55 / 100)
+  match Layout.of(
+    settings.slate,
+    key.entries() + legend.site_entries(planned, pairs, settings.variation),
+  ) {
+    some(long) if long.map_area() >= enough => (long, pairs)
+    else => (short, route)
   }
 }
 

@@ -21,6 +21,7 @@ data Options {
   tides: cli.File,  // CSV with time and height
   sites: cli.File?,  // CSV with name, latitude and longitude
   out: cli.File?,  // save the SVG here, instead of printing it
+  title: Text = "Reef chart",  // the heading on the slate
   slate: Slate = Slate { width: 200, height: 150 },  // width and height in millimetres
   interval: IntervalInMetres = 2,  // the depth from one contour to the next
   max_gap: GapInMetres = 30,  // leave water blank where readings are further apart than this
@@ -33,6 +34,7 @@ Options is cli.Cli {
   tides as "--tides FILE",
   sites as "--sites FILE",
   out as "-o --out FILE",
+  title as "--title TEXT",
   slate as "--slate WxH",
   interval as "--interval METRES",
   max_gap as "--max-gap METRES",
@@ -79,12 +81,18 @@ fn run(options: Options) {
   planned = if options.sites is some(file) { load(file, input.dive_sites) } else { List<Site>() }
   refuse_to_overwrite(options)
 
-  charted = Survey(readings, tides, millimetres(options.level)) catch e {
-    fail bad_input(options.readings, "{e}")
-  }
+  level = millimetres(options.level)
+  charted = Survey(readings, tides, level) catch e { fail bad_input(options.readings, "{e}") }
 
   bed = Seabed(charted.soundings, options.max_gap.units)
-  settings = Settings { slate: options.slate, interval: options.interval.units * 100 }
+  settings = Settings {
+    title: input.one_line(options.title),
+    slate: options.slate,
+    level,
+    interval: options.interval.units * 100,
+    variation: options.variation,
+  }
+
   drawn = Chart(charted, bed, planned, settings) catch e {
     fail Failure { trouble: :bad_input, message: "{e}" }
   }
@@ -97,7 +105,7 @@ fn run(options: Options) {
   lines = report.readings(readings, tides, charted)
     + report.triangles(bed)
     + report.drawing(drawn)
-    + report.legs(planned, sites.every_pair(planned, options.variation), options.variation)
+    + report.legs(planned, drawn)
   io.print_error(lines.join("\n"))
 }
 

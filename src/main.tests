@@ -196,3 +196,45 @@ test "a site that's far from the survey is refused" with scenarios {
       == refusal(1, "the site on line 2 is over 100 km from the middle of the survey")
   })
 }
+
+test "the legend has the title, the settings, the sites and the legs" with scenarios {
+  with_tool(() => {
+    drawn =
+      chart("--sites sites --title '<Outer> Reef' --level 1.25 --interval 2.5 --max-gap 40").stdout
+    expect drawn.contains(
+      each(
+        ">&lt;Outer&gt; Reef<",
+        ">Metres at a 1.25 m tide<",
+        ">Contours every 2.5 m<",
+        ">5 m or less<",
+        ">(gaps over 40 m)<",
+        ">Nooks &amp; &lt;Crannies&gt;<",
+        ">True bearings<",
+        ">A-B   000°  180°      22 m<",
+      )
+    )
+  })
+}
+
+fn sites_in_a_line(count: Int) -> Text {
+  "name,lat,lon\n" + List.filled_by(count, i => "Site {i},0,{F64(i) * 0.0001}\n").join("")
+}
+
+test "the slate lists every leg, or each site to the next, or is refused as too small"
+    with scenarios {
+  with_tool(() => {
+    write_file("sites", sites_in_a_line(5))
+    expect chart("--sites sites").stdout.count("090°  270°") == 10
+    expect not chart("--sites sites").stderr.contains("only has room")
+
+    write_file("sites", sites_in_a_line(9))
+    result = chart("--sites sites")
+    expect result.stdout.count("090°  270°") == 8 and result.stdout.contains(">H-I ")
+    expect result.stderr.count("090°  270°") == 36 and result.stderr.contains("only has room")
+
+    expect chart("--sites sites --slate 100x70") == refusal(
+      1,
+      "the slate has no room for both the map and its legend: use a larger --slate, or fewer sites",
+    )
+  })
+}

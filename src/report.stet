@@ -2,7 +2,7 @@
 import time { Timestamp }
 import ./chart { Chart }
 import ./seabed { Seabed }
-import ./sites { Leg, Site, Variation }
+import ./sites { Site }
 import ./survey { Reading, Survey }
 import ./tide
 import ./units { metres_text }
@@ -55,9 +55,17 @@ pub fn drawing(drawn: Chart) -> List<Text> {
   ]
 }
 
-pub fn legs(planned: [Site], all: [Leg], variation: Variation?) -> List<Text> {
+pub fn legs(planned: [Site], drawn: Chart) -> List<Text> {
+  variation = drawn.settings.variation
+  all = sites.every_pair(planned, variation)
   var lines = List<Text>()
   for index, site in planned { lines.push("Site {sites.letter(index)}: {site.name}") }
   if all.is_empty() { return lines }
+  if drawn.legs.size < all.size {
+    lines.push(
+      "The slate only has room for the leg from each site to the next. These are all {all.size}."
+    )
+  }
+
   lines + [sites.heading(variation), sites.column_names()] + all.map(leg => leg.row())
 }

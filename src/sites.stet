@@ -22,6 +22,13 @@ pub fn every_pair(sites: [Site], variation: Variation?) -> List<Leg> {
   legs
 }
 
+// Returns a leg from each site to the next.
+pub fn in_order(sites: [Site], variation: Variation?) -> List<Leg> {
+  var legs = List<Leg>()
+  for to in 1..sites.size { legs.push(leg(sites, to - 1, to, variation)) }
+  legs
+}
+
 fn leg(sites: [Site], from: Size, to: Size, variation: Variation?) -> Leg {
   (start, end) = (sites[from].position, sites[to].position)
   metres = whole(earth.distance(start, end))

@@ -8,6 +8,8 @@ import ./lines { Line }
 import ./marks { Mark }
 import ./paper { Place, Rect, mm, mm_text }
 import ./plane { Point }
+import ./svg_legend
+import ./svg_shapes { Stipple, badge, rect, text }
 import ./view { View }
 
 pub fn draw(chart: Chart) -> Text {
@@ -16,29 +18,16 @@ pub fn draw(chart: Chart) -> Text {
     <svg xmlns="http://www.w3.org/2000/svg" width="{width}mm" height="{height}mm" viewBox="0 0 {width} {height}" font-family="Helvetica, Arial, Liberation Sans, sans-serif">
     <rect width="{width}" height="{height}" fill="white"/>
     {water(chart)}
-    <g id="sites" font-weight="bold" text-anchor="middle">
+    <g id="sites" font-weight="bold">
     {chart.marks.map(leader)}{chart.marks.map(site)}</g>
     <g id="figures" font-weight="bold" font-style="italic" text-anchor="middle">
     {chart.figures.map(figure)}</g>
     <g fill="none" stroke="black" stroke-width="0.4">{rect(chart.view.frame)}</g>
+    {svg_legend.draw(chart.legend, chart.view)}
     </svg>
 
     """
   page.xml()
-}
-
-fn rect(area: Rect) -> Html {
-  (x, y) = (mm_text(area.left), mm_text(area.top))
-  """
-    <rect x="{x}" y="{y}" width="{mm_text(area.width())}" height="{mm_text(area.height())}"/>
-    """
-}
-
-// Writes text whose capitals and digits are centred on the place's height.
-fn text(words: Str, at: Place, size: Int) -> Html {
-  """
-    <text x="{mm_text(at.x)}" y="{mm_text(at.y + size * 36 / 100)}" font-size="{mm_text(size)}">{words}</text>
-    """
 }
 
 // A number on a white patch, so that no dot or line can be read as a part of it.
@@ -64,7 +53,7 @@ fn leader(mark: Mark) -> Html {
 fn site(mark: Mark) -> Html {
   """
     <circle cx="{mm_text(mark.at.x)}" cy="{mm_text(mark.at.y)}" r="{mm_text(marks.dot_radius - 150)}" stroke="white" stroke-width="0.3"/>
-    {rect(mark.badge)}<g fill="white">{text(mark.letter, mark.badge.centre(), marks.badge_font_size)}</g>
+    {badge(mark.letter, mark.badge, marks.badge_font_size)}
 
     """
 }
@@ -80,26 +69,14 @@ fn water(chart: Chart) -> Html {
   paths = chart.contours.map(contour => contour_path(contour, chart.settings.interval, chart.view))
   """
     <g id="water" transform="{transform}" fill="none" stroke-linecap="round" stroke-linejoin="round">
-    {stipple("sparse", 2000, 110, chart.view)}
-    {stipple("dense", 900, 150, chart.view)}
+    {Stipple.sparse.pattern("sparse", on_map(mm, chart.view))}
+    {Stipple.dense.pattern("dense", on_map(mm, chart.view))}
     <path id="surveyed" fill="url(#sparse)" d="{surveyed}"/>
     <path id="shallows" fill="url(#dense)" d="{outline_data(chart.areas.shallows)}"/>
     <path id="limit" stroke="black" stroke-width="{on_map(130, chart.view)}" stroke-dasharray="{dashes}" d="{surveyed}"/>
     <g id="contours" stroke="black">
     {paths}</g>
     </g>
-    """
-}
-
-// Staggered black dots stand in for gray.
-fn stipple(id: Literal, pitch: Int, radius: Int, view: View) -> Html {
-  (size, near, far, r) =
-    (mm_text(pitch), mm_text(pitch / 4), mm_text(3 * pitch / 4), mm_text(radius))
-  """
-    <pattern id="{id}" width="{size}" height="{size}" patternUnits="userSpaceOnUse" patternTransform="scale({on_map(mm, view)})">
-    <rect width="{size}" height="{size}" fill="white"/>
-    <circle cx="{near}" cy="{near}" r="{r}" fill="black"/><circle cx="{far}" cy="{far}" r="{r}" fill="black"/>
-    </pattern>
     """
 }
 

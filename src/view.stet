@@ -47,6 +47,19 @@ fn round_up_to_two_digits(number: Int) -> Int {
 // Returns the length on the slate of a distance in centimetres.
 pub fn View.length(self, distance: Int) -> Int { distance * micrometres_per_centimetre / @scale }
 
+// Returns the longest round distance, in centimetres, whose length on the slate is within `room`.
+pub fn View.round_distance(self, room: Int) -> Int {
+  var unit = 1
+  while @length(10 * unit) <= room { unit *= 10 }
+  if @length(5 * unit) <= room {
+    5 * unit
+  } else if @length(2 * unit) <= room {
+    2 * unit
+  } else {
+    unit
+  }
+}
+
 pub fn View.place(self, point: Point) -> Place {
   middle = @frame.centre()
   Place { x: middle.x + @length(point.x - @centre.x), y: middle.y - @length(point.y - @centre.y) }
@@ -56,6 +69,7 @@ test "north is up, east is right, and the scale is round" {
   (southwest, northeast) = (Point { x: 0, y: 0 }, Point { x: 24_500, y: 10_000 })
   view = View([southwest, northeast], Rect { left: 0, top: 0, right: 114 * mm, bottom: 100 * mm })
   expect view.scale == 2500
+  expect view.round_distance(30 * mm) == 5000 and view.length(5000) == 20 * mm
   expect view.place(southwest) == Place { x: 8 * mm, y: 70 * mm }
   expect view.place(northeast) == Place { x: 106 * mm, y: 30 * mm }
 }

@@ -1,0 +1,74 @@
+// Shares the slate between the map and the legend.
+import ./legend { Entry }
+import ./paper { Place, Rect, Slate, mm }
+
+pub const column_width = 45 * mm
+pub const row_height = 3700
+pub const gutter = column_width - text_width
+pub const text_width = 42_300
+
+// A map that's narrower than this is of no use.
+const narrowest_map = 35 * mm
+
+// `at` is the entry's top left corner.
+pub data Placed { at: Place, entry: Entry }
+
+pub data Layout { map: Rect, legend: List<Placed> }
+
+// Puts the legend to the right of the map on a wide slate, and below it on a tall one. Returns none
+// if there isn't room for both.
+pub fn Layout.of(slate: Slate, entries: [Entry]) -> Layout? {
+  inside = slate.inside()
+  if slate.width >= slate.height {
+    columns = try flow(entries, inside.height() / row_height)
+    right = inside.right - columns.size * column_width
+    if right - inside.left < narrowest_map { return none }
+    corner = Place { x: right + gutter, y: inside.top }
+    return Layout { map: Rect { ..inside, right }, legend: place(columns, corner) }
+  }
+
+  for rows in 1..=(inside.height() - narrowest_map - gutter) / row_height {
+    columns = flow(entries, rows) else continue
+    if columns.size * column_width - gutter > inside.width() { continue }
+    corner = Place { x: inside.left, y: inside.bottom - rows * row_height }
+    return Layout {
+      map: Rect { ..inside, bottom: corner.y - gutter },
+      legend: place(columns, corner),
+    }
+  }
+
+  none
+}
+
+// Fills one column after another. Returns none if an entry is taller than a column.
+fn flow(entries: [Entry], rows: Int) -> List<List<Entry>>? {
+  var columns = List<List<Entry>>(), free = 0
+  for entry in entries {
+    if entry.rows() > rows { return none }
+    if entry.rows() > free or columns.is_empty() {
+      if entry is :space { continue }
+      columns.push([])
+      free = rows
+    }
+
+    columns[columns.size - 1].push(entry)
+    free -= entry.rows()
+  }
+
+  columns
+}
+
+fn place(columns: [List<Entry>], corner: Place) -> List<Placed> {
+  var placed = List<Placed>()
+  for index, column in columns {
+    var y = corner.y
+    for entry in column {
+      placed.push(Placed { at: Place { x: corner.x + index * column_width, y }, entry })
+      y += entry.rows() * row_height
+    }
+  }
+
+  placed
+}
+
+pub fn Layout.map_area(self) -> Int { @map.width() * @map.height() }

@@ -1,0 +1,39 @@
+type Side = Int where 70 <= it <= 320
+type Height = Int where 1 <= it <= 5
+
+fn notes(heights: [Int]) -> List<Entry> {
+  heights.map(height => Entry.notes(List.filled(height, "x")))
+}
+
+test "every entry is on the slate, clear of the map and of the others" (
+  width: Side,
+  height: Side,
+  heights: List<Height>,
+) {
+  slate = Slate { width, height }
+  layout = Layout.of(slate, notes(heights)) else return
+  expect layout.legend.map(placed => placed.entry) == notes(heights)
+  var taken: List<Rect> = [layout.map]
+  for Placed { at, entry } in layout.legend {
+    area = Rect {
+      left: at.x,
+      top: at.y,
+      right: at.x + text_width,
+      bottom: at.y + entry.rows() * row_height,
+    }
+
+    expect not taken.any(other => other.is_nearer(area, 0))
+    taken.push(area)
+  }
+
+  expect taken.all(area => slate.inside().holds(area))
+}
+
+test "the legend goes beside the map on a wide slate, and below it on a tall one" {
+  twenty = notes(List.filled(20, 1))
+  expect Layout.of(Slate { width: 200, height: 150 }, twenty)?.map
+    == Rect { left: 5000, top: 5000, right: 150_000, bottom: 145_000 }
+  expect Layout.of(Slate { width: 100, height: 150 }, twenty)?.map
+    == Rect { left: 5000, top: 5000, right: 95_000, bottom: 105_300 }
+  expect Layout.of(Slate { width: 100, height: 70 }, twenty) is none
+}
