@@ -2,6 +2,7 @@
 import ./areas { Areas }
 import ./contours { Contour, Interval }
 import ./figures { Candidate, Figure }
+import ./labels { Label }
 import ./layout { Layout, Placed }
 import ./legend { Key }
 import ./marks { Mark }
@@ -30,6 +31,7 @@ pub data Chart {
   contours: List<Contour>,
   figures: List<Figure>,
   marks: List<Mark>,
+  labels: List<Label>,
   legend: List<Placed>,
   // The legs that the slate has room for.
   legs: List<Leg>,
@@ -66,11 +68,15 @@ pub fn Chart.new(charted: Survey, bed: Seabed, planned: [Site], settings: Settin
     fail ChartError.sites_crowded
   }
 
+  traced = contours.at_intervals(bed, settings.interval)
+  taken =
+    chosen.map(figure => figure.area) + dots.map(marks.dot_area) + lettered.map(mark => mark.badge)
   Chart {
     settings,
     view,
     areas: Areas(bed, settings.shallows()),
-    contours: contours.at_intervals(bed, settings.interval),
+    labels: labels.place(traced, taken, view),
+    contours: traced,
     figures: chosen,
     marks: lettered,
     legend: shared.legend,

@@ -4,12 +4,14 @@ import ./chart { Chart }
 import ./contours { Contour, Interval }
 import ./cut
 import ./figures { Figure }
+import ./labels { Label }
 import ./lines { Line }
 import ./marks { Mark }
 import ./paper { Place, Rect, mm, mm_text }
 import ./plane { Point }
 import ./svg_legend
 import ./svg_shapes { Stipple, badge, rect, text }
+import ./units { metres_text }
 import ./view { View }
 
 pub fn draw(chart: Chart) -> Text {
@@ -18,6 +20,8 @@ pub fn draw(chart: Chart) -> Text {
     <svg xmlns="http://www.w3.org/2000/svg" width="{width}mm" height="{height}mm" viewBox="0 0 {width} {height}" font-family="Helvetica, Arial, Liberation Sans, sans-serif">
     <rect width="{width}" height="{height}" fill="white"/>
     {water(chart)}
+    <g id="labels" text-anchor="middle">
+    {chart.labels.map(label)}</g>
     <g id="sites" font-weight="bold">
     {chart.marks.map(leader)}{chart.marks.map(site)}</g>
     <g id="figures" font-weight="bold" font-style="italic" text-anchor="middle">
@@ -30,16 +34,22 @@ pub fn draw(chart: Chart) -> Text {
   page.xml()
 }
 
-// A number on a white patch, so that no dot or line can be read as a part of it.
-fn number(digits: Str, at: Place, size: Int) -> Html {
+// A figure is on a white patch, so that no dot or line can be read as a part of it.
+fn figure(chosen: Figure) -> Html {
+  (digits, at) = (figures.rounded(chosen.depth).text(), chosen.area.centre())
   """
-    <g fill="white">{rect(figures.area_of(digits, at, size))}</g>{text(digits, at, size)}
+    <g fill="white">{rect(figures.area_of(digits, at))}</g>{text(digits, at, figures.font_size)}
 
     """
 }
 
-fn figure(chosen: Figure) -> Html {
-  number(figures.rounded(chosen.depth).text(), chosen.area.centre(), figures.font_size)
+// A contour's label is upright and boxed, so that it can't be taken for a figure.
+fn label(placed: Label) -> Html {
+  digits = text(metres_text(placed.level), placed.area.centre(), labels.font_size)
+  """
+    <g fill="white" stroke="black" stroke-width="0.2">{rect(placed.area)}</g>{digits}
+
+    """
 }
 
 fn leader(mark: Mark) -> Html {
