@@ -2,14 +2,37 @@
 
 ## Open questions
 - **How wide is a gap?** It's taken as the distance between two readings that a triangle would join. A triangle with any side over the limit is left blank.
-- **Which sites get a bearing?** Every pair, if the slate has room. Otherwise each site and the next in the file.
-- **Is a long hole in the tide table "outside its times"?** Only times before the first row or after the last are taken as outside.
+- **May a figure differ from the reading at its centre?** It does when a shallower reading lies under it, having lost its own space to a still shallower one. The figure then shows that shallower depth, so on a steep slope it gives its shallow edge.
+- **Which sites get a bearing?** Every pair, if the slate has room. Otherwise each site and the next in the file. The report always has every pair.
+- **Is a long hole in the tide table "outside its times"?** Only times before the first row or after the last are taken as outside. Readings between rows over 18 hours apart are kept, and counted in a warning.
 
 ## Rules that must always hold
 1. Contours never cross each other.
 2. No contour passes through a gap wider than my limit, and water that we didn't survey stays blank.
 3. When depth figures compete for space, the shallowest is kept, and no figure hides shallower water than it says.
 4. A reading taken outside the tide table's times is left out and counted. No other reading is lost without a word.
-5. Every depth is corrected to the same water level, and rounding never makes it deeper.
+5. Every depth is corrected to the same water level, and a figure is never rounded deeper.
 6. If I swim a bearing for its distance, I arrive at the site.
 7. The chart fits my slate, in black and white only.
+
+## Other rules
+- Depths and heights are read to the nearest millimetre, and positions to the nearest centimetre.
+- Tide rows up to 3 hours apart are joined by a straight line. Rows further apart are taken as a high and a low water, and joined by the rule of twelfths.
+- Tide rows may be in any order, and may repeat, but two heights for one time are refused.
+- A row that can't be read stops the run, with its line number. Rows of empty cells are skipped.
+- Headings may be in any case, and `lat`, `lon`, `lng` and `long` are accepted.
+- A depth is from 0 to 11,000 m, and a tide's height is within 100 m of the datum. No spikes are filtered out.
+- A site, or a reading inside the tide table, is refused if it's over 100 km from the survey's median position. A nearer stray fix is charted, and shrinks the scale.
+- If no reading is inside the tide table, there's no chart. If no triangle is within the limit, the chart has figures but no contours, and the report warns.
+- Of readings at one position, the shallowest is used.
+- A reading that's exactly at a contour's depth is on its shallow side. Contours aren't smoothed.
+- The shallows reach to the first contour that's at least 5 m deep.
+- Figures compete when they're under 7 mm apart. Of equal depths, the earlier reading wins.
+- A reading that's in no triangle can still have a figure.
+- A figure moves up to 6 mm to clear a site's dot. If that isn't enough, it's drawn over the dot.
+- A contour is only labelled where the label touches no other contour, so short or crowded ones have none.
+- True north is up, and the scale is the closest round one that shows every reading and site, up to 1:100.
+- Bearings are in whole degrees and distances in whole metres. Sites under half a metre apart have no bearing.
+- Every pair of sites is listed on the slate if that leaves the map 55% of it, or costs the map nothing.
+- A slate with no room for the legend and a map 35 mm across is refused, and so are sites too crowded to letter.
+- `--out` may not name an input, and a failed run leaves the old chart as it was.
