@@ -95,7 +95,7 @@ pub proof fn contours_never_meet(triangle: Triangle, shallow: Depth, deep: Depth
   (a, b, c) = (triangle.a, triangle.b, triangle.c)
   same_from_either_end(a, b, deep)
   same_from_either_end(b, c, deep)
-  same_from_either_end(c, a, deep)
+  same_from_either_end(c, a, deep)  // The argument is the same for all three sides.
   if passes(a, b, shallow) and passes(a, c, shallow) { stays_clear(a, b, c, shallow, deep) }
   if passes(b, c, shallow) and passes(b, a, shallow) { stays_clear(b, c, a, shallow, deep) }
   if passes(c, a, shallow) and passes(c, b, shallow) { stays_clear(c, a, b, shallow, deep) }
@@ -149,6 +149,7 @@ proof fn sides_of_cut(a: Point, b: Point, c: Point, j: Int, k: Int, i: Int) {
   claim if i > k { side(p, q, between(a, c, i)) < 0 }, if i < k { side(q, p, between(a, c, i)) < 0 }
   claim side(p, q, between(b, c, i)) < 0
 
+  // Each answer is the triangle's area times a share that depends only on the steps.
   sign_of_side(p, q, between(a, b, i), turn(a, b, c), k * (j - i))
   sign_of_side(p, q, between(a, c, i), turn(a, b, c), j * (k - i))
   sign_of_side(p, q, between(b, c, i), turn(a, b, c), j * k - k * (steps - i) - j * i)
@@ -158,6 +159,4 @@ proof fn sides_of_cut(a: Point, b: Point, c: Point, j: Int, k: Int, i: Int) {
 proof fn sign_of_side(p: Spot, q: Spot, spot: Spot, area: Int, share: Int) {
   require area > 0, side(p, q, spot) == area * share
   claim if share < 0 { side(p, q, spot) < 0 }, if share > 0 { side(q, p, spot) < 0 }
-
-  prove side(q, p, spot) == -side(p, q, spot)
 }

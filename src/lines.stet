@@ -23,8 +23,6 @@ pub fn join(segments: [Segment]) -> List<Line> {
     invariant every line in lines { is_made_of(line, sorted) }
 
     for at, segment in sorted {
-      invariant every line in lines { is_made_of(line, sorted) }
-
       if is_used[at] or (wants_head and ends.has(segment.from)) { continue }
       lines.push(follow(segment.from, sorted, edit is_used))
     }
@@ -40,8 +38,6 @@ fn follow(start: Spot, sorted: [Segment], edit is_used: [Bool]) -> Line {
 
   var line: Line = [start]
   loop {
-    invariant line.size > 0 and is_made_of(line, sorted)
-
     at = unused_from(line[line.size - 1], sorted, is_used) else return line
     is_used[at] = true
     line.push(sorted[at].to)

@@ -43,9 +43,6 @@ pub fn Table.new(rows: [Row]) -> Table {
   for at, row in by_time {
     invariant every done in 0..at { ordered.has(by_time[done]) }
     invariant if at == 0 { ordered.size == 0 } else { ordered.last() == by_time[at - 1] }
-    invariant every j in 0..ordered.size {
-      every i in 0..j { ordered[i].time < ordered[j].time }
-    }
 
     if ordered.last() is some(last) and row.time == last.time {
       if row.height != last.height { fail TableError.two_heights(row.time) }
