@@ -101,6 +101,46 @@ pub proof fn contours_never_meet(triangle: Triangle, shallow: Depth, deep: Depth
   if passes(c, a, shallow) and passes(c, b, shallow) { stays_clear(c, a, b, shallow, deep) }
 }
 
+spec fn is_inside(spot: Spot, a: Point, b: Point, c: Point) -> Bool {
+  side(Spot.of(a), Spot.of(b), spot) >= 0
+    and side(Spot.of(b), Spot.of(c), spot) >= 0
+    and side(Spot.of(c), Spot.of(a), spot) >= 0
+}
+
+// A cut never strays out of its triangle, into a neighbor or into blank water.
+pub proof fn cuts_stay_inside(triangle: Triangle, level: Int) {
+  spec a = triangle.a
+  spec b = triangle.b
+  spec c = triangle.c
+  claim if at_level(triangle, level) is some(segment) {
+    is_inside(segment.from, a.at, b.at, c.at) and is_inside(segment.to, a.at, b.at, c.at)
+  }
+
+  crossing_is_inside(a, b, c, level)
+  crossing_is_inside(b, c, a, level)
+  crossing_is_inside(c, a, b, level)
+}
+
+proof fn crossing_is_inside(a: Sounding, b: Sounding, c: Sounding, level: Int) {
+  require turn(a.at, b.at, c.at) > 0
+  claim if passes(a, b, level) {
+    is_inside(crossing(a, b, level), a.at, b.at, c.at)
+      and crossing(b, a, level) == crossing(a, b, level)
+  }
+
+  if passes(a, b, level) {
+    side_is_inside(a.at, b.at, c.at, steps_along(a.depth, b.depth, level))
+  }
+}
+
+proof fn side_is_inside(a: Point, b: Point, c: Point, i: Int) {
+  require turn(a, b, c) > 0, 0 < i < steps
+  claim is_inside(between(a, b, i), a, b, c)
+
+  prove side(Spot.of(b), Spot.of(c), between(a, b, i)) == turn(a, b, c) * steps * (steps - i)
+  prove side(Spot.of(c), Spot.of(a), between(a, b, i)) == turn(a, b, c) * steps * i
+}
+
 // Two triangles agree on where a contour crosses the side that they share.
 pub proof fn same_from_either_end(a: Sounding, b: Sounding, level: Int) {
   claim if passes(a, b, level) { crossing(a, b, level) == crossing(b, a, level) }
