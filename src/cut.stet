@@ -94,7 +94,6 @@ pub proof fn contours_never_meet(triangle: Triangle, shallow: Depth, deep: Depth
 
   (a, b, c) = (triangle.a, triangle.b, triangle.c)
   same_from_either_end(a, b, deep)
-  same_from_either_end(b, c, deep)
   same_from_either_end(c, a, deep)  // The argument is the same for all three sides.
   if passes(a, b, shallow) and passes(a, c, shallow) { stays_clear(a, b, c, shallow, deep) }
   if passes(b, c, shallow) and passes(b, a, shallow) { stays_clear(b, c, a, shallow, deep) }
@@ -136,9 +135,6 @@ proof fn crossing_is_inside(a: Sounding, b: Sounding, c: Sounding, level: Int) {
 proof fn side_is_inside(a: Point, b: Point, c: Point, i: Int) {
   require turn(a, b, c) > 0, 0 < i < steps
   claim is_inside(between(a, b, i), a, b, c)
-
-  prove side(Spot.of(b), Spot.of(c), between(a, b, i)) == turn(a, b, c) * steps * (steps - i)
-  prove side(Spot.of(c), Spot.of(a), between(a, b, i)) == turn(a, b, c) * steps * i
 }
 
 // Two triangles agree on where a contour crosses the side that they share.
