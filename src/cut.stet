@@ -93,8 +93,14 @@ pub proof fn contours_never_meet(triangle: Triangle, shallow: Depth, deep: Depth
   }
 
   (a, b, c) = (triangle.a, triangle.b, triangle.c)
-  same_from_either_end(a, b, deep)
-  same_from_either_end(c, a, deep)  // The argument is the same for all three sides.
+
+  // The deeper cut may take a side from either end, and that's so for all three.
+  prove every (from, to) in triangle.sides() {
+    if passes(from, to, deep) { crossing(from, to, deep) == crossing(to, from, deep) }
+  } by {
+    same_from_either_end(from, to, deep)
+  }
+
   if passes(a, b, shallow) and passes(a, c, shallow) { stays_clear(a, b, c, shallow, deep) }
   if passes(b, c, shallow) and passes(b, a, shallow) { stays_clear(b, c, a, shallow, deep) }
   if passes(c, a, shallow) and passes(c, b, shallow) { stays_clear(c, a, b, shallow, deep) }
