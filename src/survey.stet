@@ -41,6 +41,12 @@ pub fn Survey.new(readings: [Reading], tides: tide.Table, level: Height) -> Surv
     }
   }
 
+  // A survey is only refused if the table covers none of it, or a reading is off the map.
+  spec map_of_covered = FlatMap(earth.middle(covered.map(reading => reading.position)))
+  claim fails
+    == (covered.size == 0
+      or any reading in covered { map_of_covered.point(reading.position) is none })
+
   if readings.is_empty() { fail SurveyError.no_readings }
   inside = readings.filter(reading => tides.covers(reading.time))
   if inside.is_empty() { fail SurveyError.all_outside_tides(readings.size) }

@@ -28,6 +28,18 @@ TableError is Shown {
   }
 }
 
+spec fn has_two_times(rows: [Row]) -> Bool {
+  any row in rows {
+    any other in rows { row.time != other.time }
+  }
+}
+
+spec fn has_two_heights(rows: [Row]) -> Bool {
+  any row in rows {
+    any other in rows { row.time == other.time and row.height != other.height }
+  }
+}
+
 // The rows may come in any order, and a row may be repeated.
 pub fn Table.new(rows: [Row]) -> Table {
   claim if succeeds {
@@ -37,6 +49,9 @@ pub fn Table.new(rows: [Row]) -> Table {
   claim if succeeds {
     every row in result.rows { rows.has(row) }
   }
+
+  // A table is only refused for having no two times, or two heights at one.
+  claim succeeds == (has_two_times(rows) and not has_two_heights(rows))
 
   var ordered = List<Row>()
   by_time = rows.sorted_by(row => row.time)
@@ -52,7 +67,17 @@ pub fn Table.new(rows: [Row]) -> Table {
   }
 
   if ordered.size < 2 { fail TableError.too_few_rows }
+  prove every row in rows { ordered.has(row) }
+  proof one_height_at_a_time(ordered)
   Table { rows: ordered }
+}
+
+proof fn one_height_at_a_time(rows: [Row]) {
+  require every j in 0..rows.size {
+    every i in 0..j { rows[i].time < rows[j].time }
+  }
+
+  claim not has_two_heights(rows)
 }
 
 pub fn Table.start(self) -> Moment { @rows[0].time }
@@ -80,12 +105,40 @@ pub fn Table.rows_around(self, time: Moment) -> (Row, Row)? {
   (@rows[later - 1], @rows[later])
 }
 
+// Whether this is the tide's height at that time, rounded up to a millimetre. It's written from the
+// rules, and shares no constant with the code.
+pub spec fn is_on_curve(height: Int, earlier: Row, later: Row, time: Moment) -> Bool {
+  whole = (later.time - earlier.time).micros()
+  elapsed = (time - earlier.time).micros()
+  moved = if later.time - earlier.time <= 3h { 12 * elapsed } else { by_twelfths(elapsed, whole) }
+  (height - 1 - earlier.height) * (12 * whole)
+    < (later.height - earlier.height) * moved
+    <= (height - earlier.height) * (12 * whole)
+}
+
+// The tide moves 1, 2, 3, 3, 2 and 1 twelfths of its range in the six parts of its time, evenly
+// within each. Returns the twelfths so far, multiplied by `whole`.
+spec fn by_twelfths(elapsed: Int, whole: Int) -> Int {
+  spent(0, elapsed, whole)
+    + 2 * spent(1, elapsed, whole)
+    + 3 * spent(2, elapsed, whole)
+    + 3 * spent(3, elapsed, whole)
+    + 2 * spent(4, elapsed, whole)
+    + spent(5, elapsed, whole)
+}
+
+// Returns how much of one sixth has gone by, from 0 to `whole`.
+spec fn spent(sixth: Int, elapsed: Int, whole: Int) -> Int {
+  min(max(6 * elapsed - sixth * whole, 0), whole)
+}
+
 // Returns the tide's height between two rows. It's rounded up, which makes depths shallower.
 fn height_between(earlier: Row, later: Row, time: Moment) -> Int {
   require earlier.time <= time <= later.time, earlier.time < later.time
   claim min(earlier.height, later.height) <= result <= max(earlier.height, later.height)
   claim if time == earlier.time { result == earlier.height }
   claim if time == later.time { result == later.height }
+  claim is_on_curve(result, earlier, later, time)
 
   step = later.time - earlier.time
   whole = i128(step.micros())
@@ -101,6 +154,7 @@ fn twelfths_done(elapsed: i128, whole: i128) -> i128 {
   claim 0 <= result <= 12 * whole
   claim if elapsed == 0 { result == 0 }
   claim if elapsed == whole { result == 12 * whole }
+  claim result == by_twelfths(elapsed, whole)
 
   for sixth in 0..6 {
     into = 6 * elapsed - sixth * whole
@@ -124,6 +178,11 @@ pub fn Table.correct(self, measured: MeasuredDepth, time: Moment, level: Height)
       <= max(earlier.height, later.height)
   }
 
+  // It's on the line or the curve that joins them, and rounding only makes the depth shallower.
+  claim if result is some(depth) and @rows_around(time) is some((earlier, later)) {
+    is_on_curve(measured + level - depth, earlier, later, time)
+  }
+
   // At the time of a row, it's exactly that row's height.
   claim every row in @rows {
     if row.time == time {
@@ -133,4 +192,13 @@ pub fn Table.correct(self, measured: MeasuredDepth, time: Moment, level: Height)
 
   (earlier, later) = try @rows_around(time)
   measured - height_between(earlier, later, time) + level
+}
+
+// Between two rows the tide never turns back, so a level seabed isn't given a false ridge.
+pub proof fn tide_moves_one_way(earlier: Row, later: Row, first: Moment, second: Moment) {
+  require earlier.time <= first <= second <= later.time, earlier.time < later.time
+
+  spec before = height_between(earlier, later, first)
+  spec after = height_between(earlier, later, second)
+  claim if earlier.height <= later.height { before <= after } else { before >= after }
 }
