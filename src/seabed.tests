@@ -30,3 +30,9 @@ test "the edge runs around the outside and around a hole" {
   expect bed.edge().sum(((from, to)) => from.at.x * to.at.y - from.at.y * to.at.x)
     == 2 * (160_000 - 20_000)
 }
+
+test "soundings in one line make no triangles, and one off the line joins them all" {
+  track = List.filled_by(each(0..6), i => (30 * i, -20 * i, 1000))
+  expect Seabed(soundings(track + track), 500).triangles.is_empty()
+  expect Seabed(soundings(track + [(0, 1, 1000)]), 500).triangles.size == max(track.size - 1, 0)
+}
