@@ -71,7 +71,8 @@ fn winners(candidates: [Candidate]) -> List<Candidate> {
 
   claim every winner in result { candidates.has(winner) }
 
-  queue = candidates.sorted_by(candidate => candidate.depth)
+  var queue = copy candidates
+  queue.sort_by_int(candidate => candidate.depth)
   var kept = List<Candidate>()
   for at, candidate in queue {
     invariant every winner in kept {

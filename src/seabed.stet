@@ -1,5 +1,6 @@
 // The surveyed part of the seabed: the triangles between soundings that are close enough to trust.
 import ./delaunay
+import ./overlap { Side }
 import ./plane { Point, squared_distance, turn }
 import ./survey { Sounding }
 import ./units { Depth }
@@ -106,6 +107,7 @@ fn join(corners: [Sounding]) -> List<Triangle> {
   }
 
   if is_joined.has(false) and not is_one_track(corners) { panic("a sounding is in no triangle") }
+  if not overlap.is_ruled_out(triangles) { panic("two triangles may overlap") }
   triangles
 }
 
@@ -141,7 +143,7 @@ fn Triangle.fits(self, max_gap: Gap) -> Bool {
   @sides().all(((from, to)) => squared_distance(from.at, to.at) <= max_gap * max_gap)
 }
 
-pub fn Triangle.sides(self) -> [(Sounding, Sounding); 3] { [(@a, @b), (@b, @c), (@c, @a)] }
+pub fn Triangle.sides(self) -> [Side; 3] { [(@a, @b), (@b, @c), (@c, @a)] }
 
 // Returns them in order of x and then y.
 fn shallowest_at_each_point(soundings: [Sounding]) -> List<Sounding> {
@@ -156,17 +158,6 @@ fn shallowest_at_each_point(soundings: [Sounding]) -> List<Sounding> {
 }
 
 // Returns the sides that have blank water on their right.
-pub fn Seabed.edge(self) -> List<(Sounding, Sounding)> {
-  var unpaired = Set<(Sounding, Sounding)>()
-  for triangle in @triangles {
-    for (from, to) in triangle.sides() {
-      if unpaired.has((to, from)) {
-        _ = unpaired.swap_remove((to, from))
-      } else {
-        _ = unpaired.add((from, to))
-      }
-    }
-  }
-
-  unpaired.keys()
+pub fn Seabed.edge(self) -> List<Side> {
+  overlap.outline(@triangles) else panic("no two triangles overlap")
 }
