@@ -33,6 +33,7 @@ pub type Seabed {
   pub readonly repeats: Int,
 }
   claim every triangle in @triangles { triangle.has_no_gap_over(@max_gap) }
+  claim overlap.are_all_apart(@triangles)
 
 // Whether this is one of the soundings, and none at its point is shallower.
 pub spec fn is_shallowest(corner: Sounding, soundings: [Sounding]) -> Bool {
@@ -88,6 +89,7 @@ fn join(corners: [Sounding]) -> List<Triangle> {
     corners.has(triangle.a) and corners.has(triangle.b) and corners.has(triangle.c)
   }
 
+  claim overlap.are_all_apart(result)
   claim are_in_line(corners) or every i in 0..corners.size {
     any triangle in result { triangle.has_corner(corners[i].at) }
   }
