@@ -1,4 +1,6 @@
 // Traces contours through the surveyed triangles.
+part proofs/contours
+
 import ./cut { Segment, Spot }
 import ./lines { Line, has_step, is_made_of }
 import ./seabed { Seabed, Triangle }
@@ -15,6 +17,25 @@ spec fn is_cut(bed: Seabed, level: Int, step: Segment) -> Bool {
   }
 }
 
+spec fn Contour.step(self, i: Int) -> Segment {
+  require 1 <= i < @line.size
+
+  Segment { from: @line[i - 1], to: @line[i] }
+}
+
+// Whether no step of any contour crosses another, in the same contour or in a different one.
+pub spec fn never_cross(contours: [Contour]) -> Bool {
+  every one in contours {
+    every other in contours {
+      every i in 1..one.line.size {
+        every j in 1..other.line.size {
+          cut.are_clear(one.step(i), one.level, other.step(j), other.level)
+        }
+      }
+    }
+  }
+}
+
 // Whether one of the contours at this level takes the step.
 pub spec fn is_traced(contours: [Contour], level: Int, step: Segment) -> Bool {
   any contour in contours { contour.level == level and has_step(contour.line, step) }
@@ -27,6 +48,8 @@ pub fn at_intervals(bed: Seabed, interval: Interval) -> List<Contour> {
       is_cut(bed, contour.level, Segment { from: contour.line[i - 1], to: contour.line[i] })
     }
   }
+
+  claim never_cross(result)
 
   // No piece is missing: each triangle has its cut at every level that passes through it.
   claim every triangle in bed.triangles {
@@ -49,6 +72,7 @@ pub fn at_intervals(bed: Seabed, interval: Interval) -> List<Contour> {
     }
   }
 
+  proof cuts_never_cross(bed, interval, contours)
   contours
 }
 

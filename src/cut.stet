@@ -3,6 +3,9 @@
 // Rounding a cut's ends to a grid could move them off their sides, and two close contours could
 // then cross. So only the fraction of the way along a side is rounded, and the spot is exact from
 // there.
+part proofs/cut
+
+import ./overlap { Anywhere, are_apart, has_side, is_in, lean }
 import ./plane { Point, turn }
 import ./seabed { Triangle }
 import ./survey { Sounding }
@@ -104,6 +107,72 @@ pub proof fn contours_never_meet(triangle: Triangle, shallow: Depth, deep: Depth
   if passes(a, b, shallow) and passes(a, c, shallow) { stays_clear(a, b, c, shallow, deep) }
   if passes(b, c, shallow) and passes(b, a, shallow) { stays_clear(b, c, a, shallow, deep) }
   if passes(c, a, shallow) and passes(c, b, shallow) { stays_clear(c, a, b, shallow, deep) }
+}
+
+// Says how far to go along each of two segments: `first` and `second` parts out of `whole`.
+// Segments with whole-number ends that meet at all do so at fractions like these.
+pub spec data Fractions { first: Int, second: Int, whole: Int }
+
+spec fn part_way(segment: Segment, parts: Int, whole: Int) -> Anywhere {
+  Anywhere {
+    x: segment.from.x * (whole - parts) + segment.to.x * parts,
+    y: segment.from.y * (whole - parts) + segment.to.y * parts,
+    scale: whole * steps,
+  }
+}
+
+pub spec fn meet_at(first: Segment, second: Segment, at: Fractions) -> Bool {
+  at.whole > 0
+    and 0 <= at.first <= at.whole
+    and 0 <= at.second <= at.whole
+    and part_way(first, at.first, at.whole) == part_way(second, at.second, at.whole)
+}
+
+pub spec fn Fractions.are_end_to_start(self) -> Bool {
+  (@first == @whole and @second == 0) or (@first == 0 and @second == @whole)
+}
+
+// Whether two steps of contours neither cross nor touch, unless they're at one level, and either
+// one carries on where the other ends or they're the same step.
+pub spec fn are_clear(
+  first: Segment,
+  first_level: Int,
+  second: Segment,
+  second_level: Int,
+) -> Bool {
+  opaque
+  every at: Fractions {
+    if meet_at(first, second, at) {
+      first_level == second_level and (first == second or at.are_end_to_start())
+    }
+  }
+}
+
+// Cuts are clear of each other, whether they're in one triangle or in two that don't overlap.
+pub proof fn cuts_are_clear(one: Triangle, one_level: Int, other: Triangle, other_level: Int) {
+  require one == other or are_apart(one, other)
+  require one_level == other_level or (one_level - other_level).abs() >= least_interval
+  claim if at_level(one, one_level) is some(first)
+      and at_level(other, other_level) is some(second) {
+    are_clear(first, one_level, second, other_level)
+      and are_clear(second, other_level, first, one_level)
+  }
+
+  if at_level(one, one_level) is some(first) and at_level(other, other_level) is some(second) {
+    prove every at: Fractions {
+      if meet_at(first, second, at) {
+        one_level == other_level and (first == second or at.are_end_to_start())
+      }
+    } by {
+      if one == other {
+        meet_within(one, one_level, other_level, first, second, at)
+      } else {
+        meet_across(one, one_level, other, other_level, first, second, at)
+      }
+    }
+
+    clear_either_way(first, one_level, second, other_level)
+  }
 }
 
 spec fn is_inside(spot: Spot, a: Point, b: Point, c: Point) -> Bool {

@@ -135,7 +135,7 @@ proof fn count_layer(triangle: Triangle, probe: Probe) {
   flips(c.at, a.at, probe.place)
 }
 
-proof fn flips(from: Point, to: Point, place: Anywhere) {
+pub proof fn flips(from: Point, to: Point, place: Anywhere) {
   claim lean(to, from, place) == -lean(from, to, place)
 }
 
