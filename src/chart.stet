@@ -50,6 +50,29 @@ ChartError is Shown {
 }
 
 pub fn Chart.new(charted: Survey, bed: Seabed, planned: [Site], settings: Settings) -> Chart {
+  // The contours are the seabed's, with none added or left out.
+  claim if succeeds {
+    result.contours == contours.at_intervals(bed, settings.interval)
+      and contours.never_cross(result.contours)
+  }
+
+  // The map is on the slate, and shows every sounding.
+  claim if succeeds {
+    result.settings.slate == settings.slate
+      and settings.slate.holds(result.view.frame)
+      and every sounding in charted.soundings { result.view.shows(sounding.at) }
+  }
+
+  // Each site has a dot at its own position, with its own letter.
+  claim if succeeds {
+    result.marks.size == planned.size and every i, site in planned {
+      charted.map.point(site.position) is some(point)
+        and result.marks[i].at == result.view.place(point)
+        and result.view.shows(point)
+        and result.marks[i].letter == sites.letter(i)
+    }
+  }
+
   site_points = planned.map(site => {
     charted.map.point(site.position) else fail ChartError.site_too_far(site.line)
   })
@@ -87,6 +110,8 @@ pub fn Chart.new(charted: Survey, bed: Seabed, planned: [Site], settings: Settin
 // Lists the leg between every two sites if that leaves the map over half of the slate, or costs it
 // nothing. Otherwise it lists the leg from each site to the next.
 fn share_slate(settings: Settings, bed: Seabed, planned: [Site]) -> (Layout, List<Leg>) {
+  claim if succeeds { settings.slate.holds(result.0.map) }
+
   key = Key {
     title: settings.title,
     level: settings.level,

@@ -18,6 +18,8 @@ pub data Layout { map: Rect, legend: List<Placed> }
 // Puts the legend to the right of the map on a wide slate, and below it on a tall one. Returns none
 // if there isn't room for both.
 pub fn Layout.of(slate: Slate, entries: [Entry]) -> Layout? {
+  claim if result is some(layout) { slate.holds(layout.map) }
+
   inside = slate.inside()
   if slate.width >= slate.height {
     columns = try flow(entries, inside.height() / row_height)

@@ -20,6 +20,20 @@ pub fn step_aside(figure: Rect, dots: [Rect], frame: Rect) -> Rect {
 
 // Finds room for each site's letter, clear of the dots, the figures and the other letters.
 pub fn place(dots: [Place], figures: [Rect], frame: Rect) -> List<Mark> {
+  // Each site's dot stays where it's given, and has its own letter, inside the frame.
+  claim if succeeds {
+    result.size == dots.size and every i, mark in result {
+      mark.at == dots[i] and mark.letter == sites.letter(i) and frame.holds(mark.badge)
+    }
+  }
+
+  // No letter covers a figure.
+  claim if succeeds {
+    every mark in result {
+      every figure in figures { not figure.is_nearer(mark.badge, 0) }
+    }
+  }
+
   var taken = dots.map(dot_area) + figures, placed = List<Mark>()
   for index, at in dots {
     letter = sites.letter(index)

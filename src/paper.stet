@@ -62,6 +62,14 @@ pub Slate is FromText {
   }
 }
 
+// Whether the area is on the slate, 5 mm or more from its edges.
+pub spec fn Slate.holds(self, area: Rect) -> Bool {
+  5000 <= area.left
+    and area.right <= @width * 1000 - 5000
+    and 5000 <= area.top
+    and area.bottom <= @height * 1000 - 5000
+}
+
 // Returns the part that's drawn on. The margin is for trimming and sealing.
 pub fn Slate.inside(self) -> Rect {
   Rect { left: 0, top: 0, right: @width * mm, bottom: @height * mm }.grown(-5 * mm)
