@@ -1,7 +1,8 @@
 // Decides everything that goes on the slate, and where.
 import ./areas { Areas }
+import ./bids
 import ./contours { Contour, Interval }
-import ./figures { Candidate, Figure }
+import ./figures { Figure }
 import ./labels { Label }
 import ./layout { Layout, Placed }
 import ./legend { Key }
@@ -73,6 +74,18 @@ pub fn Chart.new(charted: Survey, bed: Seabed, planned: [Site], settings: Settin
     }
   }
 
+  claim if succeeds { bids.are_fair(result.figures, charted, result.view) }
+  claim if succeeds {
+    every figure in result.figures { figure.area.holds(figure.printed_area()) }
+  }
+
+  // No site's letter covers a figure.
+  claim if succeeds {
+    every mark in result.marks {
+      every figure in result.figures { not figure.area.is_nearer(mark.badge, 0) }
+    }
+  }
+
   site_points = planned.map(site => {
     charted.map.point(site.position) else fail ChartError.site_too_far(site.line)
   })
@@ -82,7 +95,7 @@ pub fn Chart.new(charted: Survey, bed: Seabed, planned: [Site], settings: Settin
 
   // Figures get their space first, and everything that can move fits around them.
   dots = site_points.map(point => view.place(point))
-  chosen = figures.choose(candidates(charted, view, dots.map(marks.dot_area)))
+  chosen = bids.settle(charted, view, dots.map(marks.dot_area))
   lettered = marks.place(
     dots,
     chosen.map(figure => figure.area),
@@ -136,17 +149,4 @@ fn share_slate(settings: Settings, bed: Seabed, planned: [Site]) -> (Layout, Lis
     some(long) if long.map_area() >= enough => (long, pairs)
     else => (short, route)
   }
-}
-
-// Every sounding bids for room for the longest number, since its figure may show a neighbor's
-// depth.
-fn candidates(charted: Survey, view: View, dots: [Rect]) -> List<Candidate> {
-  (least, greatest) = charted.depth_range()
-  (first, last) = (figures.rounded(least).text(), figures.rounded(greatest).text())
-  longest = if first.size > last.size { first } else { last }
-  charted.soundings.map(sounding => {
-    at = view.place(sounding.at)
-    area = marks.step_aside(figures.area_of(longest, at), dots, view.frame)
-    Candidate { at, area, depth: sounding.depth }
-  })
 }

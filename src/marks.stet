@@ -12,9 +12,23 @@ pub data Crowded {}
 
 pub fn dot_area(at: Place) -> Rect { Rect.around(at, 2 * dot_radius, 2 * dot_radius) }
 
+// Whether `to` is `from`, moved no further than `reach`.
+pub spec fn is_moved(from: Rect, to: Rect, reach: Int) -> Bool {
+  (across, down) = (to.left - from.left, to.top - from.top)
+  to.right == from.right + across
+    and to.bottom == from.bottom + down
+    and across * across + down * down <= reach * reach
+}
+
 // Moves a figure off any dots. A site is often on the shallowest spot, and a diver needs both. If
 // there's no room close by, the figure stays where it is.
 pub fn step_aside(figure: Rect, dots: [Rect], frame: Rect) -> Rect {
+  claim is_moved(figure, result, 6 * mm)
+  claim if frame.holds(figure) { frame.holds(result) }
+  claim if frame.holds(figure) and not dots.any(dot => dot.is_nearer(figure, 0)) {
+    result == figure
+  }
+
   nearest_room(figure, dots, frame, 0, 6 * mm) else figure
 }
 
@@ -65,6 +79,11 @@ fn list_moves() -> List<Place> {
 fn nearest_room(area: Rect, taken: [Rect], frame: Rect, gap: Int, reach: Int) -> Rect? {
   claim if result is some(room) {
     frame.holds(room) and not taken.any(other => other.is_nearer(room, gap))
+  }
+
+  claim if result is some(room) { is_moved(area, room, reach) }
+  claim if frame.holds(area) and not taken.any(other => other.is_nearer(area, gap)) {
+    result == area
   }
 
   for move in moves {

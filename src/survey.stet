@@ -70,6 +70,10 @@ pub fn Survey.new(readings: [Reading], tides: tide.Table, level: Height) -> Surv
 
 // Returns the least depth and the greatest.
 pub fn Survey.depth_range(self) -> (Depth, Depth) {
+  claim every sounding in @soundings { result.0 <= sounding.depth <= result.1 }
+  claim any sounding in @soundings { sounding.depth == result.0 }
+  claim any sounding in @soundings { sounding.depth == result.1 }
+
   depths = @soundings.map(sounding => sounding.depth)
   (depths.min() else never, depths.max() else never)
 }

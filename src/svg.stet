@@ -38,7 +38,7 @@ pub fn draw(chart: Chart) -> Text {
 fn figure(chosen: Figure) -> Html {
   (digits, at) = (figures.rounded(chosen.depth).text(), chosen.area.centre())
   """
-    <g fill="white">{rect(figures.area_of(digits, at))}</g>{text(digits, at, figures.font_size)}
+    <g fill="white">{rect(chosen.printed_area())}</g>{text(digits, at, figures.font_size)}
 
     """
 }

@@ -1,0 +1,100 @@
+// Has every sounding bid for a figure on the slate, and says what a diver can rely on in the
+// result.
+import ./figures { Candidate, Figure, compete, width_of }
+import ./marks { is_moved }
+import ./paper { Rect, mm }
+import ./survey { Sounding, Survey }
+import ./view { View }
+
+// Whether the area is one that the sounding could bid for. It's as wide as the survey's widest
+// figure, and is centred on the sounding or within 6 mm of there.
+spec fn is_bid(area: Rect, sounding: Sounding, charted: Survey, view: View) -> Bool {
+  (least, greatest) = charted.depth_range()
+  width = max(width_of(least), width_of(greatest))
+  is_moved(Rect.around(view.place(sounding.at), width, figures.height), area, 6 * mm)
+}
+
+pub spec fn are_fair(chosen: [Figure], charted: Survey, view: View) -> Bool {
+  are_legible(chosen, view)
+    and keep_the_shallowest(chosen, charted, view)
+    and hide_nothing(chosen, charted, view)
+    and are_real(chosen, charted, view)
+}
+
+// Each number has room in the area that it won, which is in the frame and crowds no other.
+spec fn are_legible(chosen: [Figure], view: View) -> Bool {
+  every j, figure in chosen {
+    view.frame.holds(figure.area)
+      and figure.has_room()
+      and every i in 0..j { not compete(chosen[i].area, figure.area) }
+  }
+}
+
+// Every sounding's space has gone to a figure that's at least as shallow, which may be its own.
+spec fn keep_the_shallowest(chosen: [Figure], charted: Survey, view: View) -> Bool {
+  every sounding in charted.soundings {
+    any figure in chosen {
+      figure.depth <= sounding.depth and any area: Rect {
+        is_bid(area, sounding, charted, view) and compete(figure.area, area)
+      }
+    }
+  }
+}
+
+// No figure lies over a sounding that's shallower than it says.
+spec fn hide_nothing(chosen: [Figure], charted: Survey, view: View) -> Bool {
+  every figure in chosen {
+    every sounding in charted.soundings {
+      if figure.area.has(view.place(sounding.at)) { figure.depth <= sounding.depth }
+    }
+  }
+}
+
+// Each figure is the depth of a sounding that bid for its area, or that lies under it.
+spec fn are_real(chosen: [Figure], charted: Survey, view: View) -> Bool {
+  every figure in chosen {
+    any sounding in charted.soundings {
+      sounding.depth == figure.depth
+        and (is_bid(figure.area, sounding, charted, view)
+          or figure.area.has(view.place(sounding.at)))
+    }
+  }
+}
+
+// `dots` are the areas of the sites' dots, which a figure steps aside from.
+pub fn settle(charted: Survey, view: View, dots: [Rect]) -> List<Figure> {
+  proved require every sounding in charted.soundings { view.shows(sounding.at) }
+  claim are_legible(result, view)
+  claim keep_the_shallowest(result, charted, view)
+  claim hide_nothing(result, charted, view)
+  claim are_real(result, charted, view)
+
+  figures.choose(candidates(charted, view, dots))
+}
+
+// Every sounding bids for room for the longest number, since its figure may show a neighbor's
+// depth.
+fn candidates(charted: Survey, view: View, dots: [Rect]) -> List<Candidate> {
+  proved require every sounding in charted.soundings { view.shows(sounding.at) }
+  claim result.size == charted.soundings.size
+  claim every i, sounding in charted.soundings {
+    result[i].at == view.place(sounding.at)
+      and result[i].depth == sounding.depth
+      and is_bid(result[i].area, sounding, charted, view)
+      and view.frame.holds(result[i].area)
+  }
+
+  // A bid is only off centre to clear a dot.
+  claim every bid in result {
+    centred = Rect.around(bid.at, bid.area.width(), figures.height)
+    bid.area == centred or dots.any(dot => dot.is_nearer(centred, 0))
+  }
+
+  (least, greatest) = charted.depth_range()
+  width = figures.width_for(least, greatest)
+  charted.soundings.map(sounding => {
+    at = view.place(sounding.at)
+    area = marks.step_aside(Rect.around(at, width, figures.height), dots, view.frame)
+    Candidate { at, area, depth: sounding.depth }
+  })
+}
