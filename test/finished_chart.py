@@ -2,41 +2,26 @@
 """Charts the example survey with $PROGRAM, and checks the rules on the SVG itself."""
 import collections
 import csv
-import datetime
 import itertools
 import math
 import os
 import pathlib
+import random
 import re
 import subprocess
 import sys
 from xml.etree import ElementTree
 
+from plain_chart import Survey, fits, sides, turn
+
 EXAMPLE = pathlib.Path(__file__).resolve().parent.parent / "example"
 SVG = "{http://www.w3.org/2000/svg}"
 METRE = 10**8
+CENTIMETRE = 10**6
 
 
 def rows(path):
     return list(csv.DictReader(open(path)))
-
-
-def seconds(row):
-    return datetime.datetime.fromisoformat(row["time"]).timestamp()
-
-
-def corrected(readings):
-    """Returns x, y and depth in metres for each reading inside the tide table."""
-    tides = [(seconds(row), float(row["height"])) for row in rows(EXAMPLE / "tides.csv")]
-    kept = []
-    for row in readings:
-        for (start, first), (end, second) in zip(tides, tides[1:]):
-            if start <= seconds(row) <= end:
-                tide = first + (second - first) * (seconds(row) - start) / (end - start)
-                kept.append((float(row["longitude"]), float(row["latitude"]), float(row["depth"]) - tide))
-                break
-    longitude, latitude = (sorted(row[i] for row in kept)[len(kept) // 2] for i in (0, 1))
-    return [((x - longitude) * 106_618, (y - latitude) * 110_667, depth) for x, y, depth in kept]
 
 
 def exact(number):
@@ -44,8 +29,11 @@ def exact(number):
     return int(whole + fraction.ljust(8, "0"))
 
 
-def turn(a, b, c):
-    return (b[0] - a[0]) * (c[1] - a[1]) - (b[1] - a[1]) * (c[0] - a[0])
+def path_lines(path):
+    return [
+        [tuple(map(exact, spot.split())) for spot in line.rstrip("Z").split("L")]
+        for line in path.get("d").split("M")[1:]
+    ]
 
 
 def check_contours(lines, soundings, max_gap):
@@ -68,6 +56,104 @@ def check_contours(lines, soundings, max_gap):
             assert not crosses, f"contours cross near {a}"
 
 
+def contour_levels(lines, survey, triangles, interval):
+    """Pairs off the steps with the plain version's, to a hundred-thousandth of a side."""
+    wanted = collections.defaultdict(list)
+    for triangle in triangles:
+        depths = [survey.depths[corner] for corner in triangle]
+        slack = max(math.dist(a, b) for a, b in sides(triangle)) / 100_000
+        for level in range(min(depths) // interval * interval, max(depths), interval):
+            if ends := survey.cut(triangle, level):
+                wanted[ends[0][0] // 100].append((level, ends, slack))
+
+    def level_of(step):
+        start, end = ((x / CENTIMETRE, y / CENTIMETRE) for x, y in step)
+        for column in (wanted[start[0] // 100 + i] for i in (0, -1, 1)):
+            for i, (level, ends, slack) in enumerate(column):
+                if math.dist(start, ends[0]) < slack and math.dist(end, ends[1]) < slack:
+                    return column.pop(i)[0]
+        raise AssertionError(f"no contour belongs at {start}")
+
+    levels = [{level_of(step) for step in zip(line, line[1:])} for line in lines]
+    assert all(len(found) == 1 for found in levels), "a contour changes its depth"
+    assert not any(wanted.values()), "a piece of a contour is missing"
+    return [found.pop() for found in levels]
+
+
+def touches(step, area):
+    (a, b), (left, top, right, bottom) = step, area
+    if max(a[0], b[0]) < left or min(a[0], b[0]) > right or max(a[1], b[1]) < top or min(a[1], b[1]) > bottom:
+        return False
+    turns = [turn(a, b, corner) for corner in itertools.product((left, right), (top, bottom))]
+    return min(turns) <= 0 <= max(turns)
+
+
+def check_labels(labels, contours):
+    """Each label is centred on a contour of its depth, and touches no other."""
+    steps = [(level, step) for level, line in contours for step in zip(line, line[1:])]
+    for depth, area in labels:
+        x, y = centre(area)
+        for reach in (area, (x - 0.6, y - 0.6, x + 0.6, y + 0.6)):
+            found = {level for level, step in steps if touches(step, reach)}
+            assert found == {round(1000 * depth)}, f"the label {depth} is on the contours {found}"
+
+
+def winding(point, outlines):
+    """Counts the times that the outlines go around a point. SVG fills it unless that's 0."""
+    spot = (point[0] * CENTIMETRE, point[1] * CENTIMETRE)
+    return sum(
+        (1 if a[1] < b[1] else -1)
+        for line in outlines
+        for a, b in zip(line, line[1:] + line[:1])
+        if (a[1] <= spot[1]) != (b[1] <= spot[1]) and (turn(a, b, spot) > 0) == (a[1] < b[1])
+    )
+
+
+def check_stipple(part, survey, triangles, shallows):
+    # Nothing else in the water is filled, and the denser dots are drawn last.
+    assert part["water"].get("fill") == "none"
+    filled = [(path.get("id"), path.get("fill")) for path in part["water"].iter(SVG + "path") if path.get("fill")]
+    assert filled == [("surveyed", "url(#sparse)"), ("shallows", "url(#dense)")]
+    assert float(part["dense"].get("width")) < float(part["sparse"].get("width"))
+
+    surveyed, shallow = path_lines(part["surveyed"]), path_lines(part["shallows"])
+    assert path_lines(part["limit"]) == surveyed
+    every_side = {side for triangle in triangles for side in sides(triangle)}
+    drawn = [[(x / CENTIMETRE, y / CENTIMETRE) for x, y in line] for line in surveyed]
+    assert sorted(side for line in drawn for side in zip(line, line[1:])) == sorted(
+        (a, b) for a, b in every_side if (b, a) not in every_side
+    ), "the limit of the survey is in the wrong place"
+
+    # Try a point in each gap, and in a sample of the surveyed triangles.
+    noise = random.Random(1)
+    gaps = set(survey.triangles) - set(triangles)
+    assert gaps, "this survey has no gap to try"
+    for triangle in sorted(gaps) + noise.sample(triangles, min(len(triangles), 600)):
+        weights = [noise.uniform(0.05, 1) for _ in triangle]
+        point = [sum(w * corner[i] for w, corner in zip(weights, triangle)) / sum(weights) for i in (0, 1)]
+        is_surveyed = triangle not in gaps
+        is_shallow = is_surveyed and survey.depth_at(point, triangle) <= shallows
+        assert winding(point, surveyed) == is_surveyed, f"the sparse dots are wrong at {point}"
+        assert winding(point, shallow) == is_shallow, f"the dense dots are wrong at {point}"
+
+
+def centre(area):
+    return (area[0] + area[2]) / 2, (area[1] + area[3]) / 2
+
+
+def numbers(group):
+    """Returns each number in a group, and the box behind it, which has room for it in Helvetica."""
+    found = []
+    for text, rect in zip(group.iter(SVG + "text"), group.iter(SVG + "rect"), strict=True):
+        x, baseline, size = (float(text.get(name)) for name in ("x", "y", "font-size"))
+        half = size * sum({".": 0.278, "-": 0.333}.get(char, 0.556) for char in text.text) / 2
+        left, top, right, bottom = box(rect)
+        assert left <= x - half and x + half <= right and top <= baseline - 0.72 * size and baseline <= bottom
+        found.append((float(text.text), box(rect)))
+    assert group.get("text-anchor") == "middle"
+    return found
+
+
 def box(rect):
     x, y, width, height = (float(rect.get(name, 0)) for name in ("x", "y", "width", "height"))
     return x, y, x + width, y + height
@@ -78,7 +164,7 @@ def check_figures(figures, placed):
         under = [d for x, y, d in placed if left + 0.05 < x < right - 0.05 and top + 0.05 < y < bottom - 0.05]
         assert all(depth <= d + 1e-9 for d in under), f"the figure {depth} hides shallower water"
         near = [d for x, y, d in placed if left - 6 < x < right + 6 and top - 6 < y < bottom + 6]
-        assert any(0 <= d - depth + 1e-9 < 0.102 for d in near), f"no reading gave the figure {depth}"
+        assert any(0 <= d - depth + 1e-9 < 0.1 for d in near), f"no reading gave the figure {depth}"
 
     # Figures are 7 mm apart, and one that's on a site's dot is moved off it.
     for x, y, d in placed:
@@ -88,11 +174,12 @@ def check_figures(figures, placed):
         ), f"a reading of {d} lost to deeper ones"
 
 
-def check(readings, width, height, max_gap, interval):
+def check(readings, survey, width, height, max_gap, interval, is_crowded=False):
     options = f"--slate {width}x{height} --max-gap {max_gap} --interval {interval}".split()
     files = ["readings.csv", "--tides", EXAMPLE / "tides.csv", "--sites", EXAMPLE / "sites.csv"]
     run = subprocess.run([os.environ["PROGRAM"], *files, *options], capture_output=True, text=True, check=True)
-    soundings = corrected(readings)
+    soundings = [(x / 100, y / 100, depth / 1000) for (x, y), depth in survey.soundings]
+    triangles = [triangle for triangle in survey.triangles if fits(triangle, max_gap)]
     assert len(soundings) < len(readings) and f"Z): {len(readings) - len(soundings)}\n" in run.stderr
 
     root = ElementTree.fromstring(run.stdout)
@@ -103,18 +190,28 @@ def check(readings, width, height, max_gap, interval):
     for left, top, right, bottom in map(box, root.iter(SVG + "rect")):
         assert 0 <= left <= right <= width and 0 <= top <= bottom <= height
 
-    lines = [
-        [tuple(map(exact, spot.split())) for spot in path.get("d")[1:].split("L")]
-        for path in part["contours"]
-    ]
+    lines = [line for path in part["contours"] for line in path_lines(path)]
     assert len(lines) >= 18 / interval
     check_contours(lines, soundings, max_gap)
+    step = round(1000 * interval)
+    levels = contour_levels(lines, survey, triangles, step)
+    widths = [float(path.get("stroke-width")) for path in part["contours"]]
+    assert [width > min(widths) for width in widths] == [level % (5 * step) == 0 for level in levels]
+    shallows = math.ceil(5000 / step) * step
+    check_stipple(part, survey, triangles, shallows)
 
-    across, _, _, down, x0, y0 = map(float, part["water"].get("transform")[7:-1].split())
-    placed = [(x0 + across * x, y0 + down * y, depth) for x, y, depth in soundings]
+    across, skew, slant, down, x0, y0 = map(float, part["water"].get("transform")[7:-1].split())
+    assert across == -down > 0 == skew == slant
+
+    def on_slate(x, y):
+        return x0 + across * x, y0 + down * y
+
+    placed = [(*on_slate(x, y), depth) for x, y, depth in soundings]
     assert all(5 < x < width - 5 and 5 < y < height - 5 for x, y, _ in placed)
-    depths = [float(text.text) for text in part["figures"].iter(SVG + "text")]
-    check_figures(list(zip(depths, map(box, part["figures"].iter(SVG + "rect")))), placed)
+    check_figures(numbers(part["figures"]), placed)
+    drawn = [[on_slate(x / METRE, y / METRE) for x, y in line] for line in lines]
+    check_labels(numbers(part["labels"]), list(zip(levels, drawn)))
+    assert is_crowded or len(part["labels"]) > 0, "no contour has a label"
 
     boxes = [box(rect) for name in ("figures", "labels", "sites") for rect in part[name].iter(SVG + "rect")]
     for a, b in itertools.combinations(boxes, 2):
@@ -123,5 +220,7 @@ def check(readings, width, height, max_gap, interval):
 
 with open("readings.csv", "w") as out:
     subprocess.run([sys.executable, EXAMPLE / "make_survey.py"], stdout=out, check=True)
-check(rows("readings.csv"), 200, 150, max_gap=35, interval=2)
-check(rows("readings.csv"), 100, 150, max_gap=15, interval=0.5)
+readings = rows("readings.csv")
+survey = Survey(readings, rows(EXAMPLE / "tides.csv"), 0)
+check(readings, survey, 200, 150, max_gap=35, interval=2)
+check(readings, survey, 100, 150, max_gap=15, interval=0.5, is_crowded=True)
