@@ -1,5 +1,5 @@
 #!/usr/bin/env python3
-"""Charts the example survey with $PROGRAM, and checks the rules on the SVG itself."""
+"""Charts several surveys with $PROGRAM, and checks the rules on each SVG itself."""
 import collections
 import csv
 import itertools
@@ -12,7 +12,8 @@ import subprocess
 import sys
 from xml.etree import ElementTree
 
-from plain_chart import Survey, fits, sides, turn
+import made_up
+from plain_chart import Survey, fits, position, sides, turn
 
 EXAMPLE = pathlib.Path(__file__).resolve().parent.parent / "example"
 SVG = "{http://www.w3.org/2000/svg}"
@@ -22,6 +23,13 @@ CENTIMETRE = 10**6
 
 def rows(path):
     return list(csv.DictReader(open(path)))
+
+
+def save(path, table):
+    with open(path, "w") as out:
+        writer = csv.DictWriter(out, table[0].keys())
+        writer.writeheader()
+        writer.writerows(table)
 
 
 def exact(number):
@@ -174,10 +182,63 @@ def check_figures(figures, placed):
         ), f"a reading of {d} lost to deeper ones"
 
 
-def check(readings, survey, width, height, max_gap, interval, is_crowded=False):
+def offset(start, end):
+    """Returns the metres east and north from one site to another, as a navigator would find them."""
+    (from_latitude, from_longitude), (to_latitude, to_longitude) = position(start), position(end)
+    north, east = made_up.degree_lengths((from_latitude + to_latitude) / 2)
+    return ((to_longitude - from_longitude + 180) % 360 - 180) * east, (to_latitude - from_latitude) * north
+
+
+def check_dots(group, places):
+    """Each site's dot is at its place, and a line leads from there to its own letter."""
+    dots = [(float(dot.get("cx")), float(dot.get("cy"))) for dot in group.iter(SVG + "circle")]
+    shapes = (group.iter(SVG + name) for name in ("path", "rect", "text"))
+    for i, (place, dot, leader, badge, letter) in enumerate(zip(places, dots, *shapes, strict=True)):
+        assert math.dist(dot, place) < 0.003, f"site {i} is at {dot}, and not at {place}"
+        start, end = ((x / METRE, y / METRE) for x, y in path_lines(leader)[0])
+        assert start == dot and math.dist(end, centre(box(badge))) < 0.002
+        assert letter.text == chr(ord("A") + i) and abs(float(letter.get("x")) - end[0]) < 0.002
+    return dots
+
+
+def scale_bar(part):
+    """Returns the metres for a millimetre, as a diver would read them off the bar."""
+    left, _, right, _ = box(part["scale"][0])
+    elements = list(part["legend"])
+    half, zero, (length,) = elements[elements.index(part["scale"]) + 1 :][:3]
+    assert box(half)[0] == left and abs(box(half)[2] - (left + right) / 2) < 0.002
+    assert (zero.text, float(zero.get("x"))) == ("0", left) and abs(float(length.get("x")) - right) < 0.002
+    number, unit = length.text.split()
+    return float(number) * {"m": 1, "km": 1000}[unit] / (right - left)
+
+
+def check_legs(lines, sites, dots, scale, variation):
+    """The slate agrees with the sea, and swimming a bearing for its distance arrives at the site."""
+    legs = [found.groups() for line in lines if (found := re.fullmatch(r"(.)-(.) +(\d+)° +(\d+)° +(\d+) m", line))]
+    pairs = [(ord(start) - ord("A"), ord(end) - ord("A")) for start, end, *_ in legs]
+    assert pairs in (list(itertools.combinations(range(len(sites)), 2)), list(itertools.pairwise(range(len(sites)))))
+    for (i, j), (*_, out, back, metres) in zip(pairs, legs):
+        east, north = offset(sites[i], sites[j])
+        length = math.hypot(east, north)
+        measured = (dots[j][0] - dots[i][0]) * scale, (dots[i][1] - dots[j][1]) * scale
+        assert math.dist(measured, (east, north)) < 0.03 + length / 2000, "the scale bar or north is wrong"
+        assert abs(int(metres) - length) < 0.51
+        true = math.degrees(math.atan2(east, north))
+        for bearing, wanted in ((out, true), (back, true + 180)):
+            assert abs((int(bearing) + variation - wanted + 180) % 360 - 180) < 0.52, f"{bearing} misses the site"
+    return len(legs)
+
+
+def check(tables, width, height, max_gap, interval, level="0", variation=None, is_crowded=False):
+    readings, tides, sites = tables
+    for name, table in zip(("readings", "tides", "sites"), tables):
+        save(f"{name}.csv", table)
     options = f"--slate {width}x{height} --max-gap {max_gap} --interval {interval}".split()
-    files = ["readings.csv", "--tides", EXAMPLE / "tides.csv", "--sites", EXAMPLE / "sites.csv"]
+    options += ["--level", level] if level != "0" else []
+    options += ["--variation", str(variation)] if variation is not None else []
+    files = ["readings.csv", "--tides", "tides.csv", "--sites", "sites.csv"]
     run = subprocess.run([os.environ["PROGRAM"], *files, *options], capture_output=True, text=True, check=True)
+    survey = Survey(readings, tides, level)
     soundings = [(x / 100, y / 100, depth / 1000) for (x, y), depth in survey.soundings]
     triangles = [triangle for triangle in survey.triangles if fits(triangle, max_gap)]
     assert len(soundings) < len(readings) and f"Z): {len(readings) - len(soundings)}\n" in run.stderr
@@ -217,10 +278,31 @@ def check(readings, survey, width, height, max_gap, interval, is_crowded=False):
     for a, b in itertools.combinations(boxes, 2):
         assert a[2] <= b[0] or b[2] <= a[0] or a[3] <= b[1] or b[3] <= a[1], "two labels overlap"
 
+    dots = check_dots(part["sites"], [on_slate(x / 100, y / 100) for x, y in map(survey.point, sites)])
+    scale = scale_bar(part)
+    assert math.isclose(scale * across, 1, rel_tol=1e-4), "the scale bar isn't true"
+    assert f"Scale: 1:{round(1000 / across):,}," in run.stderr
+    legend = [text.text for text in part["legend"].iter(SVG + "text")]
+    check_legs(legend, sites, dots, scale, variation or 0)
+    assert check_legs(run.stderr.splitlines(), sites, dots, scale, variation or 0) == math.comb(len(sites), 2)
 
-with open("readings.csv", "w") as out:
+    assert all(legend[legend.index(site["name"]) - 1] == chr(ord("A") + i) for i, site in enumerate(sites))
+    north = "True bearings" if variation is None else f"Magnetic, variation {abs(variation)}°{'EW'[variation < 0]}"
+    datum = "Metres below datum" if level == "0" else f"Metres at a {level} m tide"
+    key = [north, datum, f"Contours every {interval} m", f"{shallows / 1000:g} m or less", f"(gaps over {max_gap} m)"]
+    assert all(line in " ".join(legend) for line in key), legend
+    return [depth for depth, _ in numbers(part["figures"])], [depth for depth, _ in numbers(part["labels"])]
+
+
+with open("example.csv", "w") as out:
     subprocess.run([sys.executable, EXAMPLE / "make_survey.py"], stdout=out, check=True)
-readings = rows("readings.csv")
-survey = Survey(readings, rows(EXAMPLE / "tides.csv"), 0)
-check(readings, survey, 200, 150, max_gap=35, interval=2)
-check(readings, survey, 100, 150, max_gap=15, interval=0.5, is_crowded=True)
+example = rows("example.csv"), rows(EXAMPLE / "tides.csv"), rows(EXAMPLE / "sites.csv")
+check(example, 200, 150, max_gap=35, interval=2)
+check(example, 100, 150, max_gap=15, interval=0.5, is_crowded=True)
+
+figures, labels = check(made_up.drying_flat(), 300, 250, max_gap=25, interval=2, variation=-12.5)
+assert min(figures) < 0 < max(figures) and min(labels) <= 0
+figures, _ = check(made_up.drying_flat(), 210, 297, max_gap=18.5, interval=3, level="-9.25", variation=7)
+assert min(figures) < -10 and max(figures) > 10
+figures, _ = check(made_up.deep_bank(), 400, 300, max_gap=800, interval=100, level="1.5", variation=12)
+assert min(figures) < 100 and max(figures) > 1000

@@ -1,0 +1,59 @@
+"""Surveys that are unlike the example: where they are, how deep, how large, and their tides."""
+import datetime
+import math
+import random
+
+START = datetime.datetime.fromisoformat("2027-01-05T06:00:00-05:00")
+
+
+def degree_lengths(latitude):
+    """A navigator's metres for a degree of latitude and of longitude."""
+    angle = math.radians(latitude)
+    return (
+        111_132.92 - 559.82 * math.cos(2 * angle) + 1.175 * math.cos(4 * angle),
+        111_412.84 * math.cos(angle) - 93.5 * math.cos(3 * angle),
+    )
+
+
+def time(minutes):
+    return (START + datetime.timedelta(minutes=minutes)).isoformat()
+
+
+def survey(centre, reach, measured, tides):
+    """Returns rows of readings, tides and sites. `measured` takes x and y from -1 to 1."""
+    noise = random.Random(1)
+    north, east = degree_lengths(centre[0])
+
+    def position(x, y):
+        longitude = (centre[1] + reach * x / east + 180) % 360 - 180
+        return {"latitude": f"{centre[0] + reach * y / north:.7f}", "longitude": f"{longitude:.7f}"}
+
+    def reading(x, y, minutes, extra=0):
+        return {"time": time(minutes), **position(x, y), "depth": f"{measured(x, y) + extra:.2f}"}
+
+    # The tide moves steadily as the boat works north, and it misses a round patch and a channel.
+    places = [(noise.uniform(-1, 1), noise.uniform(-1, 1)) for _ in range(900)]
+    places = [(x, y) for x, y in places if math.hypot(x + 0.3, y - 0.2) > 0.25 and abs(x - 0.6) > 0.12]
+    end = max(minutes for minutes, _ in tides)
+    readings = [reading(x, y, round((y + 1) / 2 * (end + 20)) - 10) for x, y in places]
+
+    # Some places are sounded twice, deeper or shallower.
+    readings += [reading(x, y, end // 2, noise.uniform(0, 0.5)) for x, y in places[:8]]
+    sites = [(-0.8, -0.7), (0.85, -0.2), (-0.3, 0.2), places[20]]
+    return (
+        readings,
+        [{"time": time(minutes), "height": height} for minutes, height in tides],
+        [{"name": f"Site {i}", **position(x, y)} for i, (x, y) in enumerate(sites)],
+    )
+
+
+def drying_flat():
+    """A flat that dries, beside a steep wall. The table has only high and low waters, unsorted."""
+    tides = [(745, "3.1"), (0, "3.4"), (370, "0.6")]
+    return survey((56.4, -5.5), 120, lambda x, y: 0.2 + 22 / (1 + math.exp(-6 * x - math.sin(3 * y))), tides)
+
+
+def deep_bank():
+    """A bank 8 km wide that lies across 180°, with figures of three, four and five digits."""
+    tides = [(0, "-0.3"), (60, "0.1"), (240, "1.2"), (480, "-0.2")]
+    return survey((-16.8, 179.99), 4000, lambda x, y: 30 + 600 * (x * x + y * y), tides)
