@@ -36,3 +36,19 @@ test "soundings in one line make no triangles, and one off the line joins them a
   expect Seabed(soundings(track + track), 500).triangles.is_empty()
   expect Seabed(soundings(track + [(0, 1, 1000)]), 500).triangles.size == max(track.size - 1, 0)
 }
+
+test "the checks on a triangulation raise no false alarm" (given: List<Sounding>, max_gap: Gap) {
+  bed = Seabed(given, max_gap)
+  expect bed.triangles.size + bed.too_wide <= 2 * given.size
+  expect bed.edge().is_empty() == bed.triangles.is_empty()
+}
+
+test "points on one circle pass the checks, with or without its centre" {
+  has_centre = each(false, true)
+  ring = grid(51, (x, y) => {
+    squared = (x - 25) * (x - 25) + (y - 25) * (y - 25)
+    if squared == 625 or (has_centre and squared == 0) { 1000 } else { none }
+  })
+
+  expect Seabed(ring, 5000).triangles.size == if has_centre { 20 } else { 18 }
+}

@@ -304,5 +304,5 @@ figures, labels = check(made_up.drying_flat(), 300, 250, max_gap=25, interval=2,
 assert min(figures) < 0 < max(figures) and min(labels) <= 0
 figures, _ = check(made_up.drying_flat(), 210, 297, max_gap=18.5, interval=3, level="-9.25", variation=7)
 assert min(figures) < -10 and max(figures) > 10
-figures, _ = check(made_up.deep_bank(), 400, 300, max_gap=800, interval=100, level="1.5", variation=12)
+figures, _ = check(made_up.deep_bank(), 360, 260, max_gap=800, interval=100, level="1.5", variation=12)
 assert min(figures) < 100 and max(figures) > 1000

@@ -1,6 +1,17 @@
 // Why two cuts can only meet end to start, on a side that their triangles share.
 part of cut
 
+// The definition isn't empty: it refuses an X, and a T, even at one level.
+pub proof fn a_crossing_is_not_clear() {
+  spec across = Segment { from: Spot { x: 0, y: 1 }, to: Spot { x: 3, y: 1 } }
+  spec through = Segment { from: Spot { x: 1, y: 0 }, to: Spot { x: 1, y: 3 } }
+  spec up_to = Segment { from: Spot { x: 1, y: 0 }, to: Spot { x: 1, y: 1 } }
+  claim not are_clear(across, 0, through, 0), not are_clear(across, 0, up_to, 0)
+
+  prove meet_at(across, through, Fractions { first: 1, second: 1, whole: 3 })
+  prove meet_at(across, up_to, Fractions { first: 1, second: 3, whole: 3 })
+}
+
 proof fn clear_either_way(first: Segment, first_level: Int, second: Segment, second_level: Int) {
   require are_clear(first, first_level, second, second_level)
   claim are_clear(second, second_level, first, first_level)
