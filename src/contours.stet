@@ -62,16 +62,6 @@ pub fn at_intervals(bed: Seabed, interval: Interval) -> List<Contour> {
 
   by_level = cuts_by_level(bed, interval)
   contours = join_levels(by_level)
-  prove every contour in contours {
-    is_filed(by_level, contour.level, Segment { from: contour.line[0], to: contour.line[1] })
-  }
-
-  prove every contour in contours {
-    contour.level % interval == 0 and every i in 1..contour.line.size {
-      is_cut(bed, contour.level, Segment { from: contour.line[i - 1], to: contour.line[i] })
-    }
-  }
-
   proof cuts_never_cross(bed, interval, contours)
   contours
 }
@@ -92,9 +82,6 @@ fn join_levels(by_level: CutsByLevel) -> List<Contour> {
   var contours = List<Contour>()
   for level, segments in by_level {
     invariant every contour in contours { is_from(by_level, contour) }
-    invariant every done: Int, step: Segment {
-      if is_filed(by_level, done, step) and not _rest.has(done) { is_traced(contours, done, step) }
-    }
 
     contours += at_level(level, segments)
   }

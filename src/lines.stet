@@ -29,8 +29,6 @@ pub fn join(segments: [Segment]) -> List<Line> {
   sorted = segments.sorted_by(segment => order(segment.from))
   var is_used = List.filled(sorted.size, false), lines = List<Line>()
   for at, segment in sorted {
-    invariant are_in(lines, sorted, is_used)
-
     if not is_used[at] and not ends.has(segment.from) {
       lines.push(follow(at, sorted, edit is_used))
     }

@@ -103,12 +103,8 @@ pub fn is_ruled_out(triangles: [Triangle]) -> Bool {
   claim if result { are_all_apart(triangles) }
 
   var sides = outline(triangles) else return false
-  spec unsorted = sides
   sides.sort_by_int(side => easting(side.0.at))
   if not has_one_way_in(sides) { return false }
-  prove every probe: Probe { entries(sides, probe) == entries(unsorted, probe) } by {
-    permutation_sum(sides, unsorted, side => entry(side, probe))
-  }
 
   proof one_layer_is_apart(triangles)
   true

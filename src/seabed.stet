@@ -124,19 +124,9 @@ fn is_one_track(corners: [Sounding]) -> Bool {
     every b in corners {
       every c in corners { turn(a.at, b.at, c.at) == 0 }
     }
-  } by {
-    on_one_line(from, to, a.at, b.at, c.at)
   }
 
   true
-}
-
-proof fn on_one_line(from: Point, to: Point, a: Point, b: Point, c: Point) {
-  require from != to, turn(from, to, a) == 0, turn(from, to, b) == 0, turn(from, to, c) == 0
-  claim turn(a, b, c) == 0
-
-  prove (to.x - from.x) * turn(a, b, c) == 0
-  prove (to.y - from.y) * turn(a, b, c) == 0
 }
 
 fn Triangle.fits(self, max_gap: Gap) -> Bool {

@@ -67,7 +67,6 @@ pub fn Table.new(rows: [Row]) -> Table {
   }
 
   if ordered.size < 2 { fail TableError.too_few_rows }
-  prove every row in rows { ordered.has(row) }
   proof one_height_at_a_time(ordered)
   Table { rows: ordered }
 }

@@ -49,8 +49,6 @@ proof fn fits_in_room(distance: Int, reach: Int, room: Int, scale: Int) {
   require distance.abs() <= reach, room > 0, scale > 0
   require scale >= (reach * micrometres_per_centimetre).ceil_div(room)
   claim -room <= distance * micrometres_per_centimetre / scale <= room
-
-  prove reach * micrometres_per_centimetre <= room * scale
 }
 
 // Returns the middle of some values, and how far they reach from it.

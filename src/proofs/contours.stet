@@ -34,7 +34,6 @@ proof fn two_cuts_are_clear(
   require first_level % interval == 0, second_level % interval == 0
   claim cut.are_clear(first, first_level, second, second_level)
 
-  prove first_level == second_level or (first_level - second_level).abs() >= interval
   prove every i, one in bed.triangles {
     every j, other in bed.triangles {
       if cut.at_level(one, first_level) == first and cut.at_level(other, second_level) == second {

@@ -59,15 +59,6 @@ proof fn stays_to_the_right(upper: Segment, lower: Segment, i: Int, j: Int, whol
   spec end = -side(upper.from, upper.to, lower.to)
   prove (upper.to.x - upper.from.x) * (p.y - q.y) - (upper.to.y - upper.from.y) * (p.x - q.x)
     == start * (whole - j) + end * j
-  blend(start, end, j, whole)
-}
-
-// A blend of two amounts is only 0 if all that goes into it is.
-proof fn blend(start: Int, end: Int, parts: Int, whole: Int) {
-  require start >= 0, end >= 0, 0 <= parts <= whole
-  claim start * (whole - parts) + end * parts >= 0
-  claim (start * (whole - parts) + end * parts == 0)
-    == ((start == 0 or parts == whole) and (end == 0 or parts == 0))
 }
 
 proof fn meet_across(
@@ -86,6 +77,8 @@ proof fn meet_across(
   spec place = part_way(first, at.first, at.whole)
   along_cut(one, one_level, first, at.first, at.whole)
   along_cut(other, other_level, second, at.second, at.whole)
+
+  // The place is in both triangles, so it has to be on a side that they share.
   prove overlap.is_on_border(one, other, place)
   prove every (from, to) in one.sides() {
     if has_side(other, to, from) and lean(from.at, to.at, place) == 0 {
@@ -93,7 +86,6 @@ proof fn meet_across(
     }
   } by {
     overlap.flips(from.at, to.at, place)
-    prove from.at != to.at
     meet_on_side(from, to, one_level, other_level, first, second, at)
   }
 }
@@ -131,9 +123,7 @@ proof fn meet_on_side(
   claim (first_level - second_level).abs() < least_interval, at.are_end_to_start()
 
   same_from_either_end(from, to, second_level)
-  prove at.are_end_to_start()
   ends_meet(first, second, at)
-  prove crossing(from, to, first_level) == crossing(from, to, second_level)
   one_level_at_a_spot(from, to, min(first_level, second_level), max(first_level, second_level))
 }
 
@@ -144,22 +134,13 @@ proof fn one_level_at_a_spot(from: Sounding, to: Sounding, shallow: Depth, deep:
   }
 
   if deep - shallow >= least_interval {
-    (i, j) = (steps_along(from.depth, to.depth, shallow), steps_along(from.depth, to.depth, deep))
     levels_keep_their_order(from.depth, to.depth, shallow, deep)
-    steps_are_distinct(from.at, to.at, i, j)
   }
 }
 
 proof fn ends_meet(first: Segment, second: Segment, at: Fractions) {
   require meet_at(first, second, at), at.are_end_to_start()
   claim if at.first == 0 { first.from == second.to } else { first.to == second.from }
-}
-
-proof fn steps_are_distinct(from: Point, to: Point, i: Int, j: Int) {
-  require from != to, 0 <= i <= steps, 0 <= j <= steps, i != j
-  claim between(from, to, i) != between(from, to, j)
-
-  prove (to.x - from.x) * (i - j) != 0 or (to.y - from.y) * (i - j) != 0
 }
 
 // A cut is inside its triangle, and only touches a side with one of its ends.
@@ -212,8 +193,14 @@ proof fn along_corner(
   same_from_either_end(a, c, level)
   inside_its_side(a.at, b.at, c.at, steps_along(a.depth, b.depth, level))
   inside_its_side(c.at, a.at, b.at, steps_along(c.depth, a.depth, level))
+
+  // Both ends are inside each of the three sides, and so is all that lies between them.
   leans_along(a.at, b.at, cut, parts, whole)
+
+  // The cut has no end on this side.
   leans_along(b.at, c.at, cut, parts, whole)
+
+  // It has one end on this side, as on the first.
   leans_along(c.at, a.at, cut, parts, whole)
 }
 
@@ -227,8 +214,9 @@ proof fn inside_its_side(a: Point, b: Point, c: Point, i: Int) {
   spec spot = between(a, b, i)
   claim lean_of(a, b, spot) == 0, lean_of(b, c, spot) > 0, lean_of(c, a, spot) > 0
 
+  // The spot splits the triangle's area in two, as it splits the side.
   prove lean_of(b, c, spot) == turn(a, b, c) * (steps - i)
-  prove lean_of(c, a, spot) == turn(a, b, c) * i
+    and lean_of(c, a, spot) == turn(a, b, c) * i
 }
 
 proof fn leans_along(from: Point, to: Point, cut: Segment, parts: Int, whole: Int) {
@@ -241,5 +229,4 @@ proof fn leans_along(from: Point, to: Point, cut: Segment, parts: Int, whole: In
   claim left >= 0, (left == 0) == ((start == 0 or parts == whole) and (end == 0 or parts == 0))
 
   prove left == start * (whole - parts) + end * parts
-  blend(start, end, parts, whole)
 }

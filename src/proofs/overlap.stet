@@ -52,7 +52,6 @@ proof fn one_layer_is_apart(triangles: [Triangle]) {
       }
     } by {
       two_layers(triangles, i, j, place)
-      prove layers(triangles, probe_into(triangles[i], triangles[j], place)) <= 1
     }
   }
 }
@@ -80,17 +79,7 @@ proof fn two_layers(triangles: [Triangle], i: Int, j: Int, place: Anywhere) {
     prove every triangle in triangles { layer(triangle, probe) >= 0 } by {
       count_layer(triangle, probe)
     }
-
-    two_terms(triangles, i, j, probe)
   }
-}
-
-proof fn two_terms(triangles: [Triangle], i: Int, j: Int, probe: Probe) {
-  require 0 <= i < j < triangles.size, every triangle in triangles { layer(triangle, probe) >= 0 }
-  claim layers(triangles, probe) >= layer(triangles[i], probe) + layer(triangles[j], probe)
-
-  sum_without(triangles, j, triangle => layer(triangle, probe))
-  sum_without(triangles.without(j), i, triangle => layer(triangle, probe))
 }
 
 proof fn both_count(first: Triangle, second: Triangle, place: Anywhere) {
@@ -130,9 +119,6 @@ proof fn count_layer(triangle: Triangle, probe: Probe) {
   }
 
   balances(a.at, b.at, c.at, probe.place)
-  flips(a.at, b.at, probe.place)
-  flips(b.at, c.at, probe.place)
-  flips(c.at, a.at, probe.place)
 }
 
 pub proof fn flips(from: Point, to: Point, place: Anywhere) {
@@ -163,8 +149,6 @@ proof fn balances(a: Point, b: Point, c: Point, place: Anywhere) {
   claim to_a != to_b, to_b != to_c, to_c != to_a
   claim can_cancel(sign_of(bc, to_a), sign_of(ca, to_b), sign_of(ab, to_c))
 
-  prove bc + ca + ab == turn(a, b, c) * place.scale
-  prove a != b and b != c and c != a
   prove easting(a) != easting(b) and easting(b) != easting(c) and easting(c) != easting(a)
   products_cancel(bc, to_a, ca, to_b, ab, to_c)
 }
