@@ -7,6 +7,11 @@ pub data Place { x: Int, y: Int }
 pub data Rect { left: Int, top: Int, right: Int, bottom: Int } where left <= right and top <= bottom
 
 pub fn Rect.around(centre: Place, width: Int, height: Int) -> Rect {
+  // The claims about figures rely on this to say what "centred" means.
+  claim result.left + result.right == 2 * centre.x and result.top + result.bottom == 2 * centre.y
+  claim (result.right - result.left - width).abs() <= 1
+  claim (result.bottom - result.top - height).abs() <= 1
+
   Rect {
     left: centre.x - width / 2,
     top: centre.y - height / 2,
