@@ -21,3 +21,18 @@ test "sites at one spot each get a letter of their own, off the figure" {
 test "a letter isn't dropped when there's no room for it" {
   expect place([middle], [frame], frame) fails Crowded {}
 }
+
+test "a site's letter isn't put beyond another site's dot" {
+  rows = [(26_621, 25_129), (28_668, 29_879), (26_146, 23_832), (28_365, 26_944)]
+  dots = rows.map(((x, y)) => Place { x, y })
+  figures = [20_759, 35_678].map(x => Rect.around(Place { x, y: 24_300 }, 6630, 2850))
+  (from, to) = (dots[3], place(dots, figures, frame)[3].badge.centre())
+  for step in 0..=100 {
+    on_line = Place {
+      x: from.x + (to.x - from.x) * step / 100,
+      y: from.y + (to.y - from.y) * step / 100,
+    }
+
+    expect not Rect.around(dots[1], 2 * mm, 2 * mm).has(on_line)
+  }
+}
