@@ -1,0 +1,68 @@
+#!/usr/bin/env python3
+"""Charts clusters of sites with $PROGRAM. A diver has to be able to follow each letter to its dot."""
+import itertools
+import math
+import os
+import random
+import re
+import subprocess
+from xml.etree import ElementTree
+
+SVG = "{http://www.w3.org/2000/svg}"
+DOT_RADIUS = 1.3
+noise = random.Random(1)
+
+
+def save(path, header, rows):
+    with open(path, "w") as out:
+        print(header, *rows, sep="\n", file=out)
+
+
+def position(x, y):
+    return f"{y / 110_574:.8f},{x / 111_319:.8f}"
+
+
+def is_under(place, rect):
+    x, y, width, height = (float(rect.get(name)) for name in ("x", "y", "width", "height"))
+    return x < place[0] < x + width and y < place[1] < y + height
+
+
+def unclear_letters(svg):
+    """Returns those whose line runs into another dot or letter, a figure or a contour's label."""
+    part = {element.get("id"): element for element in ElementTree.fromstring(svg).iter()}
+    dots = [(float(dot.get("cx")), float(dot.get("cy"))) for dot in part["sites"].iter(SVG + "circle")]
+    rects = [rect for name in ("sites", "figures", "labels") for rect in part[name].iter(SVG + "rect")]
+    unclear = set()
+    for line, badge, letter in zip(*(part["sites"].iter(SVG + name) for name in ("path", "rect", "text"))):
+        x0, y0, x1, y1 = map(float, re.findall(r"[\d.]+", line.get("d")))
+        for place in ((x0 + (x1 - x0) * i / 100, y0 + (y1 - y0) * i / 100) for i in range(101)):
+            # Where two dots overlap, the line starts in both, and has to lead away from the other.
+            enters_dot = any(math.dist(place, dot) < min(DOT_RADIUS, math.dist((x0, y0), dot)) for dot in dots)
+            if enters_dot or any(is_under(place, rect) for rect in rects if rect is not badge):
+                unclear.add(letter.text)
+    return unclear
+
+
+def warned_letters(count, spread):
+    """Charts that many sites, in a square that many metres wide."""
+    corner = noise.uniform(0, 400 - spread)
+    places = [[corner + noise.uniform(0, spread) for _ in "xy"] for _ in range(count)]
+    save("sites.csv", "name,lat,lon", (f"Site,{position(*place)}" for place in places))
+    files = ["readings.csv", "--tides", "tides.csv", "--sites", "sites.csv"]
+    run = subprocess.run([os.environ["PROGRAM"], *files], capture_output=True, text=True, check=True)
+    warning = re.search(r"^Warning: .* dot .*: ([A-Z, ]+)$", run.stderr, re.MULTILINE)
+    warned = set(warning[1].split(", ")) if warning else set()
+    unwarned = unclear_letters(run.stdout) - warned
+    assert not unwarned, f"of {count} sites in {spread} m, {sorted(unwarned)} can't be followed, with no warning"
+    return warned
+
+
+save("tides.csv", "time,height", ["2027-01-05T08:00:00Z,0", "2027-01-05T10:00:00Z,0"])
+grid = itertools.product(range(0, 401, 10), repeat=2)
+save("readings.csv", "time,lat,lon,depth", (f"2027-01-05T09:00:00Z,{position(x, y)},{2 + x / 15 + y / 40}" for x, y in grid))
+
+# A warning is no excuse where there's room.
+for count, spread in [(2, 1), (2, 15), (4, 30), (8, 100), (15, 400)] * 12:
+    assert not warned_letters(count, spread), f"there's room for {count} sites in {spread} m"
+crowds = [warned_letters(count, spread) for count, spread in [(6, 40), (8, 20), (12, 30), (20, 60)] * 6]
+assert any(crowds), "no cluster was crowded enough to try the warning"
