@@ -111,7 +111,7 @@ pub fn Chart.new(charted: Survey, bed: Seabed, planned: [Site], settings: Settin
     settings,
     view,
     areas: Areas(bed, settings.shallows()),
-    labels: labels.place(traced, taken, view),
+    labels: labels.place(traced, taken, lettered, view),
     contours: traced,
     figures: chosen,
     marks: lettered,

@@ -2,6 +2,7 @@
 import ./contours { Contour }
 import ./cut { Spot }
 import ./figures
+import ./marks { Mark }
 import ./paper { Place, Rect, mm }
 import ./plane { Point }
 import ./units { metres_text }
@@ -21,7 +22,7 @@ const stride = mm / 2
 pub data Label { level: Int, area: Rect }
 
 // A label touches no contour but its own, so there's no doubt which one it names.
-pub fn place(contours: [Contour], taken: [Rect], view: View) -> List<Label> {
+pub fn place(contours: [Contour], taken: [Rect], lettered: [Mark], view: View) -> List<Label> {
   var cells = Map<(Int, Int), Cell>()
   for contour in contours {
     for at in walk(contour, view) {
@@ -42,7 +43,8 @@ pub fn place(contours: [Contour], taken: [Rect], view: View) -> List<Label> {
               if other.level == label.level { spacing } else { mm },
             )
           )
-          and not taken.any(other => other.is_nearer(area, mm)) {
+          and not taken.any(other => other.is_nearer(area, mm))
+          and not lettered.any(mark => mark.leader_touches(area)) {
         placed.push(label)
       }
     }

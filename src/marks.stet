@@ -4,13 +4,42 @@ import ./sites
 
 pub const dot_radius = 1300
 pub const badge_font_size = 3200
+pub const leader_width = 400
 
+// A straight line, the leader, joins the dot to the middle of the letter's badge.
 pub data Mark { at: Place, letter: Text, badge: Rect }
 
 // The failure for sites that leave no room for their letters.
 pub data Crowded {}
 
 pub fn dot_area(at: Place) -> Rect { Rect.around(at, 2 * dot_radius, 2 * dot_radius) }
+
+pub fn Mark.leader_touches(self, area: Rect) -> Bool {
+  area.grown(leader_width / 2).meets_line(@at, @badge.centre())
+}
+
+// A leader may start in a dot that overlaps its own, as long as it leads away.
+fn Mark.leader_enters(self, dot: Place) -> Bool {
+  end = @badge.centre()
+  if not dot_area(dot).meets_line(@at, end) { return false }
+
+  (x, y) = (end.x - @at.x, end.y - @at.y)
+  ahead = (dot.x - @at.x) * x + (dot.y - @at.y) * y
+  aside = (dot.x - @at.x) * y - (dot.y - @at.y) * x
+  ahead > 0 and aside * aside < dot_radius * dot_radius * (x * x + y * y)
+}
+
+// Whether a diver can follow the leader to its own dot, with nothing in the way.
+fn Mark.is_clear(self, dots: [Place], figures: [Rect], marks: [Mark]) -> Bool {
+  not dots.any(dot => @leader_enters(dot))
+    and not marks.any(other => other.badge != @badge and @leader_touches(other.badge))
+    and not figures.any(figure => @leader_touches(figure))
+}
+
+pub fn unclear_letters(marks: [Mark], figures: [Rect]) -> List<Text> {
+  dots = marks.map(mark => mark.at)
+  marks.filter(mark => not mark.is_clear(dots, figures, marks)).map(mark => mark.letter)
+}
 
 // Whether `to` is `from`, moved no further than `reach`.
 pub spec fn is_moved(from: Rect, to: Rect, reach: Int) -> Bool {
@@ -29,10 +58,11 @@ pub fn step_aside(figure: Rect, dots: [Rect], frame: Rect) -> Rect {
     result == figure
   }
 
-  nearest_room(figure, dots, frame, 0, 6 * mm) else figure
+  nearest_room(figure, dots, frame, 0, 6 * mm, _ => true) else figure
 }
 
-// Finds room for each site's letter, clear of the dots, the figures and the other letters.
+// Finds room for each site's letter, clear of the dots, the figures and the other letters. Its
+// leader is kept clear too, unless the site is hemmed in.
 pub fn place(dots: [Place], figures: [Rect], frame: Rect) -> List<Mark> {
   // Each site's dot stays where it's given, and has its own letter, inside the frame.
   claim if succeeds {
@@ -52,7 +82,14 @@ pub fn place(dots: [Place], figures: [Rect], frame: Rect) -> List<Mark> {
   for index, at in dots {
     letter = sites.letter(index)
     wanted = Rect.around(at, badge_font_size * (letter.size * 95 + 30) / 100, 4 * mm)
-    badge = nearest_room(wanted, taken, frame, mm / 2, longest_move) else fail Crowded {}
+    clear = nearest_room(wanted, taken, frame, mm / 2, longest_move, room => {
+      mark = Mark { at, letter, badge: room }
+      mark.is_clear(dots, figures, placed) and not placed.any(other => other.leader_touches(room))
+    })
+
+    badge = clear
+      else nearest_room(wanted, taken, frame, mm / 2, longest_move, _ => true)
+      else fail Crowded {}
     taken.push(badge)
     placed.push(Mark { at, letter, badge })
   }
@@ -75,21 +112,32 @@ fn list_moves() -> List<Place> {
 }
 
 // Returns the area after the shortest move that leaves it in the frame, and `gap` clear of all
-// that's taken.
-fn nearest_room(area: Rect, taken: [Rect], frame: Rect, gap: Int, reach: Int) -> Rect? {
+// that's taken, in a place that suits.
+fn nearest_room(
+  area: Rect,
+  taken: [Rect],
+  frame: Rect,
+  gap: Int,
+  reach: Int,
+  suits: fn(Rect) -> Bool,
+) -> Rect? {
   claim if result is some(room) {
     frame.holds(room) and not taken.any(other => other.is_nearer(room, gap))
   }
 
   claim if result is some(room) { is_moved(area, room, reach) }
-  claim if frame.holds(area) and not taken.any(other => other.is_nearer(area, gap)) {
-    result == area
-  }
+  spec is_in_room =
+    frame.holds(area) and not taken.any(other => other.is_nearer(area, gap)) and suits(area)
+  claim if is_in_room { result == area }
 
-  for move in moves {
+  for tried, move in moves {
+    invariant if is_in_room { tried == 0 }
+
     if move.x * move.x + move.y * move.y > reach * reach { break }
     room = area.moved(move)
-    if frame.holds(room) and not taken.any(other => other.is_nearer(room, gap)) { return room }
+    if frame.holds(room) and not taken.any(other => other.is_nearer(room, gap)) and suits(room) {
+      return room
+    }
   }
 
   none

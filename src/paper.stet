@@ -46,6 +46,17 @@ pub fn Rect.is_nearer(self, other: Rect, gap: Int) -> Bool {
     and max(@top, other.top) - min(@bottom, other.bottom) < gap
 }
 
+// Whether any of the straight line between two places is in the area.
+pub fn Rect.meets_line(self, from: Place, to: Place) -> Bool {
+  if max(from.x, to.x) < @left or @right < min(from.x, to.x) { return false }
+  if max(from.y, to.y) < @top or @bottom < min(from.y, to.y) { return false }
+
+  // Otherwise it only misses if all four corners are on one side of it.
+  corners = [(@left, @top), (@right, @top), (@left, @bottom), (@right, @bottom)]
+  sides = corners.map(((x, y)) => (to.x - from.x) * (y - from.y) - (to.y - from.y) * (x - from.x))
+  not (sides.all(side => side > 0) or sides.all(side => side < 0))
+}
+
 // Returns a length in millimetres, which are the SVG's units.
 pub fn mm_text(length: Int) -> Text { units.thousandths_text(length) }
 

@@ -1,6 +1,7 @@
 // Tells the team what became of their readings.
 import time { Timestamp }
 import ./chart { Chart }
+import ./marks
 import ./seabed { Seabed }
 import ./sites { Site }
 import ./survey { Reading, Survey }
@@ -48,11 +49,19 @@ pub fn triangles(bed: Seabed) -> List<Text> {
 }
 
 pub fn drawing(drawn: Chart) -> List<Text> {
-  [
+  var lines: List<Text> = [
     "Scale: 1:{drawn.view.scale.with_commas()}, on a slate of {drawn.settings.slate} mm",
     "Contours: {drawn.contours.size}, every {metres_text(drawn.settings.interval)} m",
     "Depth figures: {drawn.figures.size}",
   ]
+  unclear = marks.unclear_letters(drawn.marks, drawn.figures.map(figure => figure.area))
+  if not unclear.is_empty() {
+    lines.push(
+      "Warning: the slate is too crowded to show clearly which dot goes with: {unclear.join(", ")}"
+    )
+  }
+
+  lines
 }
 
 pub fn legs(planned: [Site], drawn: Chart) -> List<Text> {

@@ -55,7 +55,7 @@ fn label(placed: Label) -> Html {
 fn leader(mark: Mark) -> Html {
   (from, to) = (mark.at, mark.badge.centre())
   """
-    <path d="M{mm_text(from.x)} {mm_text(from.y)}L{mm_text(to.x)} {mm_text(to.y)}" stroke="black" stroke-width="0.4"/>
+    <path d="M{mm_text(from.x)} {mm_text(from.y)}L{mm_text(to.x)} {mm_text(to.y)}" stroke="black" stroke-width="{mm_text(marks.leader_width)}"/>
 
     """
 }
