@@ -238,3 +238,10 @@ test "the slate lists every leg, or each site to the next, or is refused as too 
     )
   })
 }
+
+test "what fits a square slate fits a taller one" with scenarios {
+  with_tool(() => {
+    write_file("sites", sites_in_a_line(3))
+    expect chart("--sites sites --slate {each("90x90", "90x120")}").exit_code == 0
+  })
+}
