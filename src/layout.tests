@@ -37,3 +37,23 @@ test "the legend goes beside the map on a wide slate, and below it on a tall one
     == Rect { left: 5000, top: 5000, right: 95_000, bottom: 105_300 }
   expect Layout.of(Slate { width: 100, height: 70 }, twenty) is none
 }
+
+type Narrow = Int where 70 <= it <= 140
+type Growth = Int where 0 <= it <= 40
+
+test "what fits a slate fits every larger one" (
+  width: Narrow,
+  height: Narrow,
+  wider: Growth,
+  taller: Growth,
+  heights: List<Height>,
+) {
+  // Fill the smaller slate until it has room for no more.
+  var entries = List<Entry>()
+  for entry in notes(heights + List.filled(100, 1)) {
+    entries.push(entry)
+    if Layout.of(Slate { width, height }, entries) is none { return }
+    expect Layout.of(Slate { width: width + wider, height }, entries) is not none
+    expect Layout.of(Slate { width, height: height + taller }, entries) is not none
+  }
+}
