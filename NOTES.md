@@ -35,5 +35,6 @@
 - True north is up, and the scale is the closest round one that shows every reading and site, up to 1:100.
 - Bearings are in whole degrees and distances in whole metres. Sites under half a metre apart have no bearing.
 - Every pair of sites is listed on the slate if that leaves the map 55% of it, or costs the map nothing.
+- The legend is beside the map on a wide slate and below it on a tall one, unless it only fits the other way.
 - A slate with no room for the legend and a map 35 mm across is refused, and so are sites too crowded to letter.
 - `--out` may not name an input, and a failed run leaves the old chart as it was.

@@ -15,20 +15,28 @@ pub data Placed { at: Place, entry: Entry }
 
 pub data Layout { map: Rect, legend: List<Placed> }
 
-// Puts the legend to the right of the map on a wide slate, and below it on a tall one. Returns none
-// if there isn't room for both.
+// Puts the legend to the right of the map on a wide slate, and below it on a tall one, unless it
+// only fits the other way. Returns none if there isn't room for both.
 pub fn Layout.of(slate: Slate, entries: [Entry]) -> Layout? {
   claim if result is some(layout) { slate.holds(layout.map) }
 
   inside = slate.inside()
   if slate.width >= slate.height {
-    columns = try flow(entries, inside.height() / row_height)
-    right = inside.right - columns.size * column_width
-    if right - inside.left < narrowest_map { return none }
-    corner = Place { x: right + gutter, y: inside.top }
-    return Layout { map: Rect { ..inside, right }, legend: place(columns, corner) }
+    beside(inside, entries) else below(inside, entries)
+  } else {
+    below(inside, entries) else beside(inside, entries)
   }
+}
 
+fn beside(inside: Rect, entries: [Entry]) -> Layout? {
+  columns = try flow(entries, inside.height() / row_height)
+  right = inside.right - columns.size * column_width
+  if right - inside.left < narrowest_map { return none }
+  corner = Place { x: right + gutter, y: inside.top }
+  Layout { map: Rect { ..inside, right }, legend: place(columns, corner) }
+}
+
+fn below(inside: Rect, entries: [Entry]) -> Layout? {
   for rows in 1..=(inside.height() - narrowest_map - gutter) / row_height {
     columns = flow(entries, rows) else continue
     if columns.size * column_width - gutter > inside.width() { continue }
