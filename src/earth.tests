@@ -47,3 +47,7 @@ test "swimming the bearing for the distance arrives at the other position" (
   expect (metres * heading.cos() - (to.latitude - from.latitude) * per_latitude).abs() < 0.1
   expect (metres * heading.sin() - (to.longitude - from.longitude) * per_longitude).abs() < 0.1
 }
+
+test "a stray fix isn't the middle of a reef that lies across 180°" {
+  expect middle([at(-16.8, 179.999), at(0.0, 0.0), at(-16.8, -179.999)]).longitude.abs() == 179.999
+}
