@@ -51,3 +51,23 @@ test "swimming the bearing for the distance arrives at the other position" (
 test "a stray fix isn't the middle of a reef that lies across 180°" {
   expect middle([at(-16.8, 179.999), at(0.0, 0.0), at(-16.8, -179.999)]).longitude.abs() == 179.999
 }
+
+type Degrees = Int where -180 <= it < 180
+
+test "a survey has the same middle wherever it is, and a stray fix moves it by one reading at most" (
+  offsets: List<i8>,
+  place: Degrees,
+  stray: Degrees,
+) {
+  meridian = F64(each(place, 0, 90, -90, 180))
+  eastings = (offsets + [-100, 0, 100]).sorted()
+  survey = eastings.map(east => {
+    longitude = meridian + F64(east) * 0.005
+    at(-16.8, longitude - 360.0 * (longitude / 360.0).round())
+  })
+
+  half = survey.size / 2
+  expect middle(survey.reversed()) == survey[half]
+  moved = middle(survey + [at(0.0, F64(stray))])
+  expect distance(moved, survey[half]) <= distance(survey[half - 1], survey[half + 1]) + 0.001
+}

@@ -38,7 +38,9 @@ class Survey:
         tides = sorted((seconds(row), Fraction(row["height"])) for row in tide_rows)
         heights = [tide_at(seconds(row), tides) for row in readings]
         kept = [(row, height) for row, height in zip(readings, heights) if height is not None]
-        self.centre = [sorted(position(row)[i] for row, _ in kept)[len(kept) // 2] for i in (0, 1)]
+        latitudes, longitudes = zip(*(position(row) for row, _ in kept))
+        west_to_east = sorted(longitudes, key=lambda longitude: (longitude - longitudes[0] + 180) % 360)
+        self.centre = sorted(latitudes)[len(kept) // 2], west_to_east[len(kept) // 2]
         self.soundings = [
             (self.point(row), math.floor(1000 * (Fraction(row["depth"]) - height + Fraction(level))))
             for row, height in kept
