@@ -26,7 +26,12 @@ pub fn middle(positions: [Position]) -> Position {
   require positions.size > 0
 
   latitudes = positions.map(position => position.latitude).sorted_by(degrees => degrees)
-  longitudes = positions.map(position => position.longitude).sorted_by(degrees => degrees)
+
+  // West to east has to start on the other side of the Earth, or it would cut the survey in two.
+  is_nearer_180 = 2 * positions.count(position => position.longitude.abs() > 90.0) > positions.size
+  longitudes = positions
+    .map(position => position.longitude)
+    .sorted_by(degrees => if is_nearer_180 and degrees < 0.0 { degrees + 360.0 } else { degrees })
   Position { latitude: latitudes[positions.size / 2], longitude: longitudes[positions.size / 2] }
 }
 

@@ -16,7 +16,7 @@ test "x is east and y is north, in centimetres" {
 
 test "a reef may lie across 180°" {
   (west, east) = (at(-16.8, 179.9995), at(-16.8, -179.9995))
-  expect FlatMap(middle([west, east])).point(east) == Point { x: 10_660, y: 0 }
+  expect FlatMap(middle([west, east])).point(west) == Point { x: -10_660, y: 0 }
   expect (bearing(west, east) - 90.0).abs() < 0.001
 }
 
