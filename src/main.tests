@@ -245,3 +245,11 @@ test "what fits a square slate fits a taller one" with scenarios {
     expect chart("--sites sites --slate {each("90x90", "90x120")}").exit_code == 0
   })
 }
+
+test "a tide table that has lost a high water gets a warning" with scenarios {
+  with_tool(() => {
+    rows = ["04T10:36Z,3", "04T16:48Z,0.5", "05T05:12Z,0.6", "05T11:24Z,3"]
+    write_file("tides", "time,height\n" + rows.map(row => "2027-01-{row}\n").join(""))
+    expect chart().stderr.contains("Warning: the tide is a guess for 6 readings")
+  })
+}
