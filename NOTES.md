@@ -4,7 +4,7 @@
 - **How wide is a gap?** It's taken as the distance between two readings that a triangle would join. A triangle with any side over the limit is left blank.
 - **May a figure differ from the reading at its centre?** It does when a shallower reading lies under it, having lost its own space to a still shallower one. The figure then shows that shallower depth, so on a steep slope it gives its shallow edge.
 - **Which sites get a bearing?** Every pair, if the slate has room. Otherwise each site and the next in the file. The report always has every pair.
-- **Is a long hole in the tide table "outside its times"?** Only times before the first row or after the last are taken as outside. Readings between rows over 18 hours apart are kept, and counted in a warning.
+- **Is a long hole in the tide table "outside its times"?** Only times before the first row or after the last are taken as outside. Readings in a hole are kept, and counted in a warning, though their depths can be out by the tide's whole range. The alternative is to leave them out. A hole is two rows over 18 hours apart, or over 3 hours apart unless both look like a high or a low water: the tide turns there, and no other row is within 3 hours. The table's first and last rows are taken on trust, so a row that's missing next to one can go unnoticed.
 
 ## Rules that must always hold
 1. Contours never cross each other.

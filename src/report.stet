@@ -8,9 +8,6 @@ import ./survey { Reading, Survey }
 import ./tide
 import ./units { metres_text }
 
-// Even where there's one tide a day, a high water and the next low are seldom further apart.
-const longest_likely_hours = 18
-
 pub fn readings(all: [Reading], tides: tide.Table, charted: Survey) -> List<Text> {
   (least, greatest) = charted.depth_range()
   covered = "{Timestamp.of(tides.start())} to {Timestamp.of(tides.end())}"
@@ -19,20 +16,17 @@ pub fn readings(all: [Reading], tides: tide.Table, charted: Survey) -> List<Text
     "Left out, outside the tide table ({covered}): {charted.outside_tides}",
     "Corrected: {charted.soundings.size}, from {metres_text(least)} to {metres_text(greatest)} m deep",
   ]
-  doubtful = all.count(reading => {
-    tides.rows_around(reading.time) is some((earlier, later))
-      and earlier.time < reading.time < later.time
-      and later.time - earlier.time > 1h * longest_likely_hours
-  })
-
+  doubtful = all.count(reading => tides.is_in_hole(reading.time))
   if doubtful > 0 {
     lines.push(
-      "Warning: the tide is a guess for {doubtful.with_noun("reading", "readings")}, between rows over {longest_likely_hours}h apart"
+      "Warning: the tide is a guess for {doubtful.with_noun("reading", "readings")}, between rows over {hours_text(tide.longest_likely_step)} apart, or over {hours_text(tide.longest_straight_step)} apart that don't look like a high and a low water"
     )
   }
 
   lines
 }
+
+fn hours_text(length: Duration) -> Text { "{length.seconds() / 3600}h" }
 
 pub fn triangles(bed: Seabed) -> List<Text> {
   var lines: List<Text> = [

@@ -5,7 +5,10 @@ import ./units { Depth, Height, MeasuredDepth }
 pub data Row { time: Moment, height: Height }
 
 // Rows that are further apart than this are taken to be a high water and a low water.
-const longest_straight_step = 3h
+pub const longest_straight_step = 3h
+
+// Even where there's one tide a day, a high water and the next low are seldom further apart.
+pub const longest_likely_step = 18h
 
 // How much of its range the tide has covered after each sixth of the time from low to high water,
 // or back. This is the mariner's rule of twelfths.
@@ -102,6 +105,27 @@ pub fn Table.rows_around(self, time: Moment) -> (Row, Row)? {
   if time == @start() { return (@rows[0], @rows[1]) }
   later = @rows.partition_point(row => row.time < time)
   (@rows[later - 1], @rows[later])
+}
+
+// Whether the time is between two rows that are too far apart for a straight line, and that don't
+// look like a high water and a low water either. The tide may have done anything there.
+pub fn Table.is_in_hole(self, time: Moment) -> Bool {
+  if not @covers(time) { return false }
+  later = @rows.partition_point(row => row.time < time)
+  if @rows[later].time == time { return false }
+
+  step = @rows[later].time - @rows[later - 1].time
+  step > longest_likely_step
+    or (step > longest_straight_step and not (@may_turn_at(later - 1) and @may_turn_at(later)))
+}
+
+// Whether a row can pass for a high or a low water. One with a close neighbor is just where a run
+// of hourly rows breaks off. The first and the last have to be taken on trust.
+fn Table.may_turn_at(self, at: Int) -> Bool {
+  if at == 0 or at == @rows.size - 1 { return true }
+  (before, row, after) = (@rows[at - 1], @rows[at], @rows[at + 1])
+  min(row.time - before.time, after.time - row.time) > longest_straight_step
+    and (row.height - before.height) * (after.height - row.height) < 0
 }
 
 // Whether this is the tide's height at that time, rounded up to a millimetre. It's written from the
