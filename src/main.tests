@@ -253,3 +253,21 @@ test "a tide table that has lost a high water gets a warning" with scenarios {
     expect chart().stderr.contains("Warning: the tide is a guess for 6 readings")
   })
 }
+
+test "a site isn't lost for being taken as the header" with scenarios {
+  with_tool(() => {
+    write_file("sites", "Mooring,0.0001,0.0002\n")
+    expect chart("--sites sites")
+      == refusal(1, "sites: the header needs exactly one column for name, on line 1")
+  })
+}
+
+test "other columns may share a name, and an empty row may be of any length" with scenarios {
+  row = "2027-01-04T22:00:00Z,0,0,4"
+  text =
+    each("time,lat,lon,depth,unit,unit\n{row},m,C\n", "{header}{row}\n \n", ",,,\n{header}{row}")
+  with_tool(() => {
+    write_file("readings", text)
+    expect chart().stderr.contains("Corrected: 1, from 3 to 3 m deep")
+  })
+}
