@@ -1,0 +1,43 @@
+const other_headings: List<Text> = ["unit", "Unit", "", "\"two\nlines\"", "depth"]
+const empty_rows: List<Text> = ["", " ", ",", ",,", "\"\", ,\t,,,,,,,,"]
+
+type Choice = Int where 0 <= it < 5
+
+test "other columns and empty rows change nothing but the line numbers" (
+  others: List<Choice>,
+  above: List<Choice>,
+  between: List<Choice>,
+) {
+  (mark, ending) = (each("", "\u{feff}"), each("\n", "\r\n"))
+  headings = others.map(choice => "{other_headings[choice]},").join("")
+  cells = "\"x\n,\n\",".repeat(others.size)
+  var text =
+    "{mark}{above.map(choice => empty_rows[choice] + ending).join("")}Lon,{headings}name,lat"
+  var wanted = List<Site>()
+  for name in ["Mooring", "Wall"] {
+    text.add(ending + between.map(choice => empty_rows[choice] + ending).join(""))
+    position = Position { latitude: 1.0, longitude: 2.0 }
+    wanted.push(Site { line: text.count("\n") + 1, name, position })
+    text.add("2,{cells}{name},1")
+  }
+
+  expect dive_sites(text) == wanted
+}
+
+test "a header has to name each column once, whether or not a row follows" {
+  counts = [each(0..3), each(0..3), each(0..3)]
+  var text = "{"name,".repeat(counts[0])}{"lat,".repeat(counts[1])}{"lon,".repeat(counts[2])}note\n"
+  rows = each(0, 1)
+  text.add("{"1,".repeat(counts.sum())}1\n".repeat(rows))
+  if counts == [1, 1, 1] {
+    expect dive_sites(text).size == rows
+  } else {
+    expect dive_sites(text) fails
+  }
+}
+
+test "a file that's cut short is refused" {
+  expect dive_sites(
+    "name,lat,lon,note\nWall,1,2,x\n{each("Cave,1,2", "Cave,1,2,\"x", "Cave")}"
+  ) fails
+}
