@@ -20,7 +20,7 @@
 - Tide rows up to 3 hours apart are joined by a straight line. Rows further apart are taken as a high and a low water, and joined by the rule of twelfths.
 - Tide rows may be in any order, and may repeat, but two heights for one time are refused.
 - A row that can't be read stops the run, with its line number. Rows of empty cells are skipped.
-- Headings may be in any case, and `lat`, `lon`, `lng` and `long` are accepted.
+- Headings may be in any case, and `lat`, `lon`, `lng` and `long` are accepted. Each column that's used has to be there exactly once.
 - A depth is from 0 to 11,000 m, and a tide's height is within 100 m of the datum. No spikes are filtered out.
 - A site, or a reading inside the tide table, is refused if it's over 100 km from the survey's median position. A nearer stray fix is charted, and shrinks the scale.
 - If no reading is inside the tide table, there's no chart. If no triangle is within the limit, the chart has figures but no contours, and the report warns.

@@ -55,16 +55,56 @@ pub fn one_line(text: Str) -> Text {
   safe.words().list().join(" ")
 }
 
-// Passes each row to `handle`, along with its line number.
-fn each_row<T: csv.Csv + Owned>(text: Str, handle: fn(T, Int)) {
-  var reader = csv.named_reader(text, ',')
-  reader.rename_columns(column_name)
-  while reader.next() {
-    // Spreadsheets export rows of empty cells.
-    if reader.row.all(cell => cell.is_blank()) { continue }
-    handle(reader.decode<T>(csv.RecordOptions { trim_cells: true }), reader.line)
+pub data HeaderError { column: Text, line: Int }
+
+HeaderError is Shown {
+  fn text(self) -> Text {
+    "the header needs exactly one column for {@column}, on line {@line}"
   }
 }
+
+// Passes each row to `handle`, along with its line number. It reads by lines, since a csv.Reader
+// would stop at a repeated heading, or at an empty row that isn't as long as the header.
+fn each_row<T: csv.Csv + Owned>(text: Str, handle: fn(T, Int)) {
+  (header, header_end) = read_header(text, csv.column_names<T>()) else return
+  var reader = csv.named_line_reader(',')
+  reader.max_row_bytes += text.size
+  for index, line in text.lines() {
+    // The tidy header stands in for the file's, with blank lines to keep the numbering.
+    given = if index >= header_end { line } else if index == 0 { header[..] } else { "" }
+    match reader.add_line(given) {
+      :need_input => {}
+      :row if is_empty(reader.row) => {}
+      :row => handle(reader.decode<T>(csv.RecordOptions { trim_cells: true }), reader.line)
+      :invalid(:wrong_cell_count)
+        if csv.rows(reader.raw_lines().utf8_lossy(), ',').all(row => is_empty(row)) => {}
+      :invalid(kind) => fail csv.ParseError { line: reader.error_line(), kind }
+    }
+  }
+
+  if reader.end() is :invalid(kind) { fail csv.ParseError { line: reader.error_line(), kind } }
+}
+
+// Returns the header with just the wanted columns named, and the number of its last line. Returns
+// none for a file with nothing in it.
+fn read_header(text: Str, wanted: [Text]) -> (Text, Int)? {
+  var reader = csv.reader(text, ',')
+  while reader.next() {
+    if is_empty(reader.row) { continue }
+    names = reader.row.map(heading => column_name(heading))
+    for column in wanted {
+      if names.count(name => name == column) != 1 { fail HeaderError { column, line: reader.line } }
+    }
+
+    header = names.map(name => if wanted.has(name) { name } else { "" }).join(",")
+    return (header, reader.line + reader.row.sum(heading => heading.count("\n")))
+  }
+
+  none
+}
+
+// Spreadsheets export rows of empty cells.
+fn is_empty(row: [Text]) -> Bool { row.all(cell => cell.is_blank()) }
 
 fn column_name(heading: Str) -> Text {
   name = heading.trim().lower_ascii()
