@@ -38,3 +38,8 @@ test "a label keeps off the line from a site to its letter" {
 
   expect labels_for([(2000, 5000, 10_000)], lettered: [mark])[0].area.left > x
 }
+
+test "a label doesn't cover a small contour of its own depth" {
+  placed = labels_for([(2000, 5000, 10_000), (2000, 5100, 700)])
+  expect placed[0].area.left > 14 * mm
+}
