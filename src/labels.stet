@@ -24,19 +24,19 @@ pub data Label { level: Int, area: Rect }
 // A label touches no contour but its own, so there's no doubt which one it names.
 pub fn place(contours: [Contour], taken: [Rect], lettered: [Mark], view: View) -> List<Label> {
   var cells = Map<(Int, Int), Cell>()
-  for contour in contours {
+  for index, contour in contours {
     for at in walk(contour, view) {
-      edit cell = cells.get_or_insert((at.x / stride, at.y / stride), :only(contour.level))
-      if cell != :only(contour.level) { cell = :several }
+      edit cell = cells.get_or_insert((at.x / stride, at.y / stride), :only(index))
+      if cell != :only(index) { cell = :several }
     }
   }
 
   var placed = List<Label>()
-  for contour in contours {
+  for index, contour in contours {
     for at in away_from_ends(walk(contour, view)) {
       area = figures.area_of(metres_text(contour.level), at, font_size).grown(400)
       label = Label { level: contour.level, area }
-      if is_on_one_contour(label, cells)
+      if touches_only(index, area, cells)
           and not placed.any(
             other => other.area.is_nearer(
               area,
@@ -54,13 +54,13 @@ pub fn place(contours: [Contour], taken: [Rect], lettered: [Mark], view: View) -
 }
 
 // Which contours pass through a small square of the slate.
-type Cell = only(level: Int) | several
+type Cell = only(contour: Int) | several
 
-fn is_on_one_contour(label: Label, cells: Map<(Int, Int), Cell>) -> Bool {
-  area = label.area.grown(stride)
+fn touches_only(contour: Int, label: Rect, cells: Map<(Int, Int), Cell>) -> Bool {
+  area = label.grown(stride)
   for x in area.left / stride..=area.right / stride {
     for y in area.top / stride..=area.bottom / stride {
-      if cells.get((x, y)) is some(cell) and cell != :only(label.level) { return false }
+      if cells.get((x, y)) is some(cell) and cell != :only(contour) { return false }
     }
   }
 
