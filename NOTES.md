@@ -31,7 +31,7 @@
 - A reading that's in no triangle can still have a figure.
 - A figure moves up to 6 mm to clear a site's dot. If that isn't enough, it's drawn over the dot.
 - The line from a site's dot to its letter keeps clear of other dots and letters, figures and labels. If no such place is found, the letter takes the nearest room, and a warning names each letter whose line isn't clear.
-- A contour is only labelled where the label touches no other contour, so short or crowded ones have none.
+- A contour is only labelled where the label touches no other contour, so short or crowded ones have none. The report warns if no contour has one.
 - True north is up, and the scale is the closest round one that shows every reading and site, up to 1:100.
 - Bearings are in whole degrees and distances in whole metres. Sites under half a metre apart have no bearing.
 - Every pair of sites is listed on the slate if that leaves the map 55% of it, or costs the map nothing.

@@ -271,3 +271,11 @@ test "other columns may share a name, and an empty row may be of any length" wit
     expect chart().stderr.contains("Corrected: 1, from 3 to 3 m deep")
   })
 }
+
+test "contours with no label among them get a warning" with scenarios {
+  with_tool(() => {
+    warning = "Warning: no contour has room for a label"
+    expect chart("--max-gap 32 --interval 0.1").stderr.contains(warning)
+    expect not chart("--max-gap 32 --interval {each(2, 100)}").stderr.contains(warning)
+  })
+}

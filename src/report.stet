@@ -48,6 +48,10 @@ pub fn drawing(drawn: Chart) -> List<Text> {
     "Contours: {drawn.contours.size}, every {metres_text(drawn.settings.interval)} m",
     "Depth figures: {drawn.figures.size}",
   ]
+  if drawn.labels.is_empty() and not drawn.contours.is_empty() {
+    lines.push("Warning: no contour has room for a label: try a larger --interval or --slate")
+  }
+
   unclear = marks.unclear_letters(drawn.marks, drawn.figures.map(figure => figure.area))
   if not unclear.is_empty() {
     lines.push(
