@@ -32,11 +32,20 @@ pub fn Rect.moved(self, by: Place) -> Rect {
   Rect { left: @left + by.x, top: @top + by.y, right: @right + by.x, bottom: @bottom + by.y }
 }
 
+// The claims about the chart share `holds` and `has` with the code, so each has its own.
 pub fn Rect.holds(self, other: Rect) -> Bool {
+  claim result
+    == (@has(Place { x: other.left, y: other.top })
+      and @has(Place { x: other.right, y: other.bottom }))
+
   @left <= other.left and other.right <= @right and @top <= other.top and other.bottom <= @bottom
 }
 
 pub fn Rect.has(self, place: Place) -> Bool {
+  // A place is in the area if it's the area's nearest place to itself.
+  claim result
+    == (place == Place { x: place.x.clamp(@left, @right), y: place.y.clamp(@top, @bottom) })
+
   @left <= place.x <= @right and @top <= place.y <= @bottom
 }
 

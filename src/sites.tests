@@ -29,3 +29,7 @@ test "two sites at one spot have no bearing" {
 }
 
 expect [0, 25, 26, 27, 701, 702].map(index => letter(index)) == ["A", "Z", "AA", "AB", "ZZ", "AAA"]
+
+test "no two sites have the same letter" {
+  expect Set.of(List.filled_by(20_000, index => letter(index))).size == 20_000
+}
