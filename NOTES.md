@@ -3,6 +3,8 @@
 ## Open questions
 - **How wide is a gap?** It's taken as the distance between two readings that a triangle would join. A triangle with any side over the limit is left blank.
 - **May a figure differ from the reading at its centre?** It does when a shallower reading lies under it, having lost its own space to a still shallower one. The figure then shows that shallower depth, so on a steep slope it gives its shallow edge.
+- **May a deep figure stand beside a shallow reading that has none?** It does. With heads of 1.9 m and 2.0 m about 12 mm apart, the second loses to the first, and 9.9 can be printed 4 mm beyond it. Only the contours show that head. Dropping every figure that's near a shallower reading would leave a slope with almost none.
+- **Should a bad fix or a false depth be left out?** They're charted, with no warning. One fix 11 km off takes the example from 1:3,000 to 1:91,000. A sounder's 0 or 9999 for "no bottom" becomes a shoal or a pit, and 200 such pits make an SVG of 210 MB. Leaving them out needs limits from the team, since a lone shallow reading may be a real head.
 - **Which sites get a bearing?** Every pair, if the slate has room. Otherwise each site and the next in the file. The report always has every pair.
 - **Is a long hole in the tide table "outside its times"?** Only times before the first row or after the last are taken as outside. Readings in a hole are kept, and counted in a warning, though their depths can be out by the tide's whole range. The alternative is to leave them out. A hole is two rows over 18 hours apart, or over 3 hours apart unless both look like a high or a low water: the tide turns there, and no other row is within 3 hours. The table's first and last rows are taken on trust, so a row that's missing next to one can go unnoticed.
 
