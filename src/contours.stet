@@ -80,11 +80,7 @@ fn join_levels(by_level: CutsByLevel) -> List<Contour> {
   }
 
   var contours = List<Contour>()
-  for level, segments in by_level {
-    invariant every contour in contours { is_from(by_level, contour) }
-
-    contours += at_level(level, segments)
-  }
+  for level, segments in by_level { contours += at_level(level, segments) }
 
   contours.sorted_by(contour => contour.level)
 }

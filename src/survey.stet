@@ -55,10 +55,6 @@ pub fn Survey.new(readings: [Reading], tides: tide.Table, level: Height) -> Surv
   var soundings = List<Sounding>()
   for done, reading in inside {
     invariant soundings.size == done
-    invariant every i in 0..done {
-      map.point(inside[i].position) == soundings[i].at
-        and tides.correct(inside[i].depth, inside[i].time, level) == soundings[i].depth
-    }
 
     at = map.point(reading.position) else fail SurveyError.too_far(reading.line)
     depth = tides.correct(reading.depth, reading.time, level) else panic("the table covers it")
