@@ -279,3 +279,30 @@ test "contours with no label among them get a warning" with scenarios {
     expect not chart("--max-gap 32 --interval {each(2, 100)}").stderr.contains(warning)
   })
 }
+
+const without_the_5th = """
+  time,height
+  2027-01-04T10:00:00Z,1.0
+  2027-01-04T11:00:00Z,2.0
+  2027-01-06T10:00:00Z,0.5
+  2027-01-06T11:00:00Z,1.5
+  """
+
+// Each row is a reading from January 2027, and begins with its day.
+fn chart_january(tide_table: Str, rows: [Str]) -> CommandResult {
+  write_file("tides", tide_table)
+  write_file("readings", header + rows.map(row => "2027-01-{row}\n").join(""))
+  chart()
+}
+
+test "a survey from a day that the tide table skips gets no chart" with scenarios {
+  rows = [
+    "05T10:30:00Z,-16.765,146.262,4.0",
+    "05T10:31:00Z,-16.7651,146.2621,6.0",
+    "05T10:32:00Z,-16.765,146.2622,8.0",
+  ]
+  with_tool(() => {
+    expect chart_january(without_the_5th, rows)
+      == refusal(1, "readings: nothing to chart: 3 readings, all outside the tide table's times")
+  })
+}
