@@ -86,8 +86,10 @@ pub fn Table.start(self) -> Moment { @rows[0].time }
 pub fn Table.end(self) -> Moment { @rows[@rows.size - 1].time }
 
 pub fn Table.covers(self, time: Moment) -> Bool {
-  claim result
-    == ((any row in @rows { row.time <= time }) and (any row in @rows { time <= row.time }))
+  // The two rows may be the same one, so a row's own time is always covered.
+  claim result == any earlier in @rows {
+    any later in @rows { earlier.time <= time <= later.time and later.time - earlier.time <= 18h }
+  }
 
   @start() <= time <= @end()
 }
@@ -193,6 +195,11 @@ fn twelfths_done(elapsed: i128, whole: i128) -> i128 {
 // cover the time.
 pub fn Table.correct(self, measured: MeasuredDepth, time: Moment, level: Height) -> Depth? {
   claim (result is not none) == @covers(time)
+
+  // No depth rests on another day's tide alone.
+  claim if result is not none {
+    any row in @rows { time - row.time <= 9h and row.time - time <= 9h }
+  }
 
   // The tide that's taken off is never beyond the rows on either side of the reading.
   claim if result is some(depth) and @rows_around(time) is some((earlier, later)) {
