@@ -6,20 +6,20 @@
 - **May a deep figure stand beside a shallow reading that has none?** It does. With heads of 1.9 m and 2.0 m about 12 mm apart, the second loses to the first, and 9.9 can be printed 4 mm beyond it. Only the contours show that head. Dropping every figure that's near a shallower reading would leave a slope with almost none.
 - **Should a bad fix or a false depth be left out?** They're charted, with no warning. One fix 11 km off takes the example from 1:3,000 to 1:91,000. A sounder's 0 or 9999 for "no bottom" becomes a shoal or a pit, and 200 such pits make an SVG of 210 MB. Leaving them out needs limits from the team, since a lone shallow reading may be a real head.
 - **Which sites get a bearing?** Every pair, if the slate has room. Otherwise each site and the next in the file. The report always has every pair.
-- **Is a long hole in the tide table "outside its times"?** Only times before the first row or after the last are taken as outside. Readings in a hole are kept, and counted in a warning, though their depths can be out by the tide's whole range. The alternative is to leave them out. A hole is two rows over 18 hours apart, or over 3 hours apart unless both look like a high or a low water: the tide turns there, and no other row is within 3 hours. The table's first and last rows are taken on trust, so a row that's missing next to one can go unnoticed.
 
 ## Rules that must always hold
 1. Contours never cross each other.
 2. No contour passes through a gap wider than my limit, and water that we didn't survey stays blank.
 3. When depth figures compete for space, the shallowest is kept, and no figure hides shallower water than it says.
-4. A reading taken outside the tide table's times is left out and counted. No other reading is lost without a word.
+4. A reading taken before the tide table, after it, or in a hole of over 18 hours is left out and counted. No other reading is lost.
 5. Every depth is corrected to the same water level, and a figure is never rounded deeper.
 6. If I swim a bearing for its distance, I arrive at the site.
 7. The chart fits my slate, in black and white only.
 
 ## Other rules
 - Depths and heights are read to the nearest millimetre, and positions to the nearest centimetre.
-- Tide rows up to 3 hours apart are joined by a straight line. Rows further apart are taken as a high and a low water, and joined by the rule of twelfths.
+- Tide rows up to 3 hours apart are joined by a straight line. Rows further apart, up to 18 hours, are taken as a high and a low water, and joined by the rule of twelfths.
+- A hole is the time strictly between neighbouring tide rows that are over 18 hours apart, and is outside the table. Exactly 18 hours is covered, and a reading at a row's own time is always kept, at that row's height.
 - Tide rows may be in any order, and may repeat, but two heights for one time are refused.
 - A row that can't be read stops the run, with its line number. Rows of empty cells are skipped.
 - Headings may be in any case, and `lat`, `lon`, `lng` and `long` are accepted. Each column that's used has to be there exactly once.

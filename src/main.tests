@@ -53,10 +53,13 @@ test "readings outside the tide table are left out and counted" with scenarios {
   })
 }
 
-test "a hole of days in the tide table gets a warning" with scenarios {
+test "a reading in a hole of days is left out, and isn't called a guess" with scenarios {
   with_tool(() => {
+    without_hole = chart().stdout
     write_file("tides", "{tides}\n2027-01-09T10:00:00+10:00,2.0")
-    expect chart().stderr.contains("the tide is a guess for 1 reading, between rows over 18h apart")
+    expect chart().stderr.contains("(2027-01-04T22:00:00Z to 2027-01-09T00:00:00Z): 2\n")
+    expect not chart().stderr.contains("guess")
+    expect chart().stdout == without_hole
   })
 }
 

@@ -16,10 +16,10 @@ pub fn readings(all: [Reading], tides: tide.Table, charted: Survey) -> List<Text
     "Left out, outside the tide table ({covered}): {charted.outside_tides}",
     "Corrected: {charted.soundings.size}, from {metres_text(least)} to {metres_text(greatest)} m deep",
   ]
-  doubtful = all.count(reading => tides.is_in_hole(reading.time))
+  doubtful = all.count(reading => tides.is_guess(reading.time))
   if doubtful > 0 {
     lines.push(
-      "Warning: the tide is a guess for {doubtful.with_noun("reading", "readings")}, between rows over {hours_text(tide.longest_likely_step)} apart, or over {hours_text(tide.longest_straight_step)} apart that don't look like a high and a low water"
+      "Warning: the tide is a guess for {doubtful.with_noun("reading", "readings")}, between rows over {hours_text(tide.longest_straight_step)} apart that don't look like a high and a low water"
     )
   }
 

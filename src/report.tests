@@ -9,29 +9,35 @@ fn row_at(minutes: Int, turn: Int) -> tide.Row {
   tide.Row { time: at(minutes), height: units.millimetres(metres) }
 }
 
-fn is_warned(rows: [tide.Row], time: Moment) -> Bool {
+type Fate = trusted | guessed | left_out
+
+fn fate(rows: [tide.Row], time: Moment) -> Fate {
   tides = tide.Table(rows)
   taken = [
     Reading { line: 2, time, position: Position { latitude: 0.0, longitude: 0.0 }, depth: 0 },
   ]
-  readings(taken, tides, Survey(taken, tides, 0)).any(line => line.starts_with("Warning"))
+  charted = Survey(taken, tides, 0) catch :all_outside_tides(_) { return :left_out }
+  is_warned = readings(taken, tides, charted).any(line => line.starts_with("Warning"))
+  if is_warned { :guessed } else { :trusted }
 }
 
 type Turn = Int where 365 <= it <= 780
 type Kept = Int where 2 <= it <= 15
 type Lost = Int where 1 <= it <= 20
 
-test "a hole of over 3 hours gets a warning, and a whole table doesn't" (
+test "a whole table is trusted, a hole of over 3 hours is guessed, and one of over 18 is left out" (
   turn: Turn,
   kept: Kept,
   lost: Lost,
 ) {
   step = each(10, 60, 180, turn)
   whole = List.filled_by(kept + lost + 2, i => row_at(i * step, turn))
-  expect not whole[1..].any(row => is_warned(whole, row.time - 1m))
+  expect whole[1..].all(row => fate(whole, row.time - 1m) is :trusted)
 
   holed = whole[..kept] + whole[kept + lost..]
   (from, to) = (holed[kept - 1].time, holed[kept].time)
-  expect is_warned(holed, from + (to - from) / 2) == (to - from > 3h)
-  expect not is_warned(holed, from) and not is_warned(holed, to)
+  length = to - from
+  wanted: Fate = if length > 18h { :left_out } else if length > 3h { :guessed } else { :trusted }
+  expect fate(holed, from + length / 2) == wanted
+  expect fate(holed, from) is :trusted and fate(holed, to) is :trusted
 }

@@ -8,7 +8,10 @@ pub data Row { time: Moment, height: Height }
 pub const longest_straight_step = 3h
 
 // Even where there's one tide a day, a high water and the next low are seldom further apart.
-pub const longest_likely_step = 18h
+const longest_likely_step = 18h
+
+// The time strictly between two neighboring rows that are further apart than that.
+pub data Hole { start: Moment, end: Moment }
 
 // How much of its range the tide has covered after each sixth of the time from low to high water,
 // or back. This is the mariner's rule of twelfths.
@@ -88,10 +91,25 @@ pub fn Table.end(self) -> Moment { @rows[@rows.size - 1].time }
 pub fn Table.covers(self, time: Moment) -> Bool {
   // The two rows may be the same one, so a row's own time is always covered.
   claim result == any earlier in @rows {
-    any later in @rows { earlier.time <= time <= later.time and later.time - earlier.time <= 18h }
+    any later in @rows {
+      earlier.time <= time <= later.time and later.time - earlier.time <= 18h
+    }
   }
 
-  @start() <= time <= @end()
+  @start() <= time <= @end() and @hole_around(time) is none
+}
+
+pub fn Table.hole_around(self, time: Moment) -> Hole? {
+  later = try @end_of_step(time)
+  (start, end) = (@rows[later - 1].time, @rows[later].time)
+  if end - start > longest_likely_step { Hole { start, end } } else { none }
+}
+
+// If the time is strictly between two neighboring rows, returns the index of the later one.
+fn Table.end_of_step(self, time: Moment) -> Int? {
+  if time <= @start() or time >= @end() { return none }
+  later = @rows.partition_point(row => row.time < time)
+  if @rows[later].time == time { none } else { later }
 }
 
 // Returns the two neighboring rows that a time lies between, or none if it's outside the table.
@@ -109,16 +127,13 @@ pub fn Table.rows_around(self, time: Moment) -> (Row, Row)? {
   (@rows[later - 1], @rows[later])
 }
 
-// Whether the time is between two rows that are too far apart for a straight line, and that don't
-// look like a high water and a low water either. The tide may have done anything there.
-pub fn Table.is_in_hole(self, time: Moment) -> Bool {
-  if not @covers(time) { return false }
-  later = @rows.partition_point(row => row.time < time)
-  if @rows[later].time == time { return false }
-
+// Whether the table covers the time by two rows that are too far apart for a straight line, and
+// that don't look like a high water and a low water either. Rows may be missing there.
+pub fn Table.is_guess(self, time: Moment) -> Bool {
+  later = @end_of_step(time) else return false
   step = @rows[later].time - @rows[later - 1].time
-  step > longest_likely_step
-    or (step > longest_straight_step and not (@may_turn_at(later - 1) and @may_turn_at(later)))
+  longest_straight_step < step <= longest_likely_step
+    and not (@may_turn_at(later - 1) and @may_turn_at(later))
 }
 
 // Whether a row can pass for a high or a low water. One with a close neighbor is just where a run

@@ -57,5 +57,7 @@ test "rows may be unsorted or repeated, but can't disagree" {
 
 test "a table may span thousands of years" {
   tides = table_of([(0, -100_000), (4_000_000_000, 100_000)])
-  expect tides.correct(5000, at(2_000_000_000), 0) == 5000
+  expect tides.correct(5000, at(0), 0) == 105_000
+  expect tides.correct(5000, at(2_000_000_000), 0) is none
+  expect tides.correct(5000, at(4_000_000_000), 0) == -95_000
 }
