@@ -309,3 +309,113 @@ test "a survey from a day that the tide table skips gets no chart" with scenario
       == refusal(1, "readings: nothing to chart: 3 readings, all outside the tide table's times")
   })
 }
+
+// Returns what a successful run's report says about the tide.
+fn tide_lines(result: CommandResult) -> List<Str> {
+  expect result.exit_code == 0
+  (about_readings, _) = result.stderr.cut_text("Repeats")
+  about_readings.lines()[1..]
+}
+
+test "readings in a hole are counted with those after the table, and on a line of their own"
+    with scenarios {
+  rows = [
+    "04T10:30:00Z,-16.765,146.262,6.5",
+    "05T10:30:00Z,-16.7651,146.2621,30.0",
+    "05T10:31:00Z,-16.765,146.2622,1.0",
+    "06T10:30:00Z,-16.7652,146.262,9.0",
+    "06T12:00:00Z,-16.7652,146.2622,2.0",
+  ]
+  with_tool(() => {
+    expect tide_lines(chart_january(without_the_5th, rows)) == [
+      "Left out, outside the tide table (2027-01-04T10:00:00Z to 2027-01-06T11:00:00Z): 3",
+      "Of those, in a hole in the table (2027-01-04T11:00:00Z to 2027-01-06T10:00:00Z): 2",
+      "Corrected: 2, from 5 to 8 m deep",
+    ]
+  })
+}
+
+test "a hole leaves out all but its ends, and a far reading in it isn't refused" with scenarios {
+  rows = [
+    "04T11:00:00Z,-16.765,146.262,6.0",
+    "04T11:00:01Z,-16.7651,146.2621,1.0",
+    "05T12:00:00Z,10.0,20.0,5.0",
+    "06T09:59:59Z,-16.7652,146.262,30.0",
+    "06T10:00:00Z,-16.7652,146.2622,7.5",
+  ]
+  with_tool(() => {
+    expect tide_lines(chart_january(without_the_5th, rows)) == [
+      "Left out, outside the tide table (2027-01-04T10:00:00Z to 2027-01-06T11:00:00Z): 3",
+      "Of those, in a hole in the table (2027-01-04T11:00:00Z to 2027-01-06T10:00:00Z): 3",
+      "Corrected: 2, from 4 to 7 m deep",
+    ]
+  })
+}
+
+test "rows exactly 18 hours apart have no hole between them" with scenarios {
+  tide_table = """
+    time,height
+    2027-01-04T00:00:00Z,0.0
+    2027-01-04T18:00:00Z,1.2
+    """
+  rows = [
+    "04T03:00:00Z,-16.765,146.262,3.1",
+    "04T09:00:00Z,-16.7651,146.2621,5.6",
+  ]
+  with_tool(() => {
+    expect tide_lines(chart_january(tide_table, rows)) == [
+      "Left out, outside the tide table (2027-01-04T00:00:00Z to 2027-01-04T18:00:00Z): 0",
+      "Corrected: 2, from 3 to 5 m deep",
+    ]
+  })
+}
+
+test "each hole that has readings gets a line, in time order" with scenarios {
+  tide_table = """
+    time,height
+    2027-01-08T00:00:00Z,1.0
+    2027-01-04T00:00:00Z,0.0
+    2027-01-06T00:00:00Z,0.4
+    2027-01-04T18:00:01Z,1.2
+    """
+  rows = [
+    "07T09:00:00Z,-16.765,146.262,2.0",
+    "07T09:01:00Z,-16.7651,146.2621,3.0",
+    "04T09:00:00Z,-16.765,146.2622,5.6",
+    "04T18:00:01Z,-16.7652,146.262,7.2",
+    "08T00:00:00Z,-16.7652,146.2622,10.0",
+  ]
+  with_tool(() => {
+    expect tide_lines(chart_january(tide_table, rows)) == [
+      "Left out, outside the tide table (2027-01-04T00:00:00Z to 2027-01-08T00:00:00Z): 3",
+      "Of those, in a hole in the table (2027-01-04T00:00:00Z to 2027-01-04T18:00:01Z): 1",
+      "Of those, in a hole in the table (2027-01-06T00:00:00Z to 2027-01-08T00:00:00Z): 2",
+      "Corrected: 2, from 6 to 9 m deep",
+    ]
+  })
+}
+
+test "the warning of a guess counts only readings that are kept" with scenarios {
+  tide_table = """
+    time,height
+    2027-01-04T06:00:00Z,0.5
+    2027-01-04T07:00:00Z,1.0
+    2027-01-04T13:00:00Z,2.2
+    2027-01-04T14:00:00Z,1.8
+    2027-01-06T10:00:00Z,0.5
+    """
+  rows = [
+    "04T06:30:00Z,-16.765,146.262,4.75",
+    "04T10:00:00Z,-16.7651,146.2621,8.6",
+    "05T10:00:00Z,-16.765,146.2622,1.0",
+    "05T10:01:00Z,-16.7652,146.262,20.0",
+  ]
+  with_tool(() => {
+    expect tide_lines(chart_january(tide_table, rows)) == [
+      "Left out, outside the tide table (2027-01-04T06:00:00Z to 2027-01-06T10:00:00Z): 2",
+      "Of those, in a hole in the table (2027-01-04T14:00:00Z to 2027-01-06T10:00:00Z): 2",
+      "Corrected: 2, from 4 to 7 m deep",
+      "Warning: the tide is a guess for 1 reading, between rows over 3h apart that don't look like a high and a low water",
+    ]
+  })
+}

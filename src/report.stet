@@ -10,12 +10,15 @@ import ./units { metres_text }
 
 pub fn readings(all: [Reading], tides: tide.Table, charted: Survey) -> List<Text> {
   (least, greatest) = charted.depth_range()
-  covered = "{Timestamp.of(tides.start())} to {Timestamp.of(tides.end())}"
   var lines: List<Text> = [
     "Readings: {all.size}",
-    "Left out, outside the tide table ({covered}): {charted.outside_tides}",
-    "Corrected: {charted.soundings.size}, from {metres_text(least)} to {metres_text(greatest)} m deep",
+    "Left out, outside the tide table ({period_text(tides.start(), tides.end())}): {charted.outside_tides}",
   ]
+  lines += holes(all, tides)
+  lines.push(
+    "Corrected: {charted.soundings.size}, from {metres_text(least)} to {metres_text(greatest)} m deep"
+  )
+
   doubtful = all.count(reading => tides.is_guess(reading.time))
   if doubtful > 0 {
     lines.push(
@@ -24,6 +27,22 @@ pub fn readings(all: [Reading], tides: tide.Table, charted: Survey) -> List<Text
   }
 
   lines
+}
+
+// Returns a line for each hole that has readings in it, in time order.
+fn holes(all: [Reading], tides: tide.Table) -> List<Text> {
+  var counts = Map<tide.Hole, Int>()
+  for reading in all {
+    if tides.hole_around(reading.time) is some(hole) { counts.increment(hole) }
+  }
+
+  counts.keys().sorted_by(hole => hole.start).map(hole => {
+    "Of those, in a hole in the table ({period_text(hole.start, hole.end)}): {counts[hole]}"
+  })
+}
+
+fn period_text(start: Moment, end: Moment) -> Text {
+  "{Timestamp.of(start)} to {Timestamp.of(end)}"
 }
 
 fn hours_text(length: Duration) -> Text { "{length.seconds() / 3600}h" }

@@ -9,13 +9,15 @@ fn row_at(minutes: Int, turn: Int) -> tide.Row {
   tide.Row { time: at(minutes), height: units.millimetres(metres) }
 }
 
+fn reading_at(time: Moment) -> Reading {
+  Reading { line: 2, time, position: Position { latitude: 0.0, longitude: 0.0 }, depth: 0 }
+}
+
 type Fate = trusted | guessed | left_out
 
 fn fate(rows: [tide.Row], time: Moment) -> Fate {
   tides = tide.Table(rows)
-  taken = [
-    Reading { line: 2, time, position: Position { latitude: 0.0, longitude: 0.0 }, depth: 0 },
-  ]
+  taken = [reading_at(time)]
   charted = Survey(taken, tides, 0) catch :all_outside_tides(_) { return :left_out }
   is_warned = readings(taken, tides, charted).any(line => line.starts_with("Warning"))
   if is_warned { :guessed } else { :trusted }
@@ -40,4 +42,26 @@ test "a whole table is trusted, a hole of over 3 hours is guessed, and one of ov
   wanted: Fate = if length > 18h { :left_out } else if length > 3h { :guessed } else { :trusted }
   expect fate(holed, from + length / 2) == wanted
   expect fate(holed, from) is :trusted and fate(holed, to) is :trusted
+}
+
+type Day = Int where -1 <= it <= 8
+
+test "the lines for the holes agree with a count by the calendar" (days: List<Day>) {
+  // There's a row at the start of every other day, and each reading is at noon.
+  tides = tide.Table([0, 2, 4, 6, 8].map(day => tide.Row { time: at(1440 * day), height: 0 }))
+  taken = days.map(day => reading_at(at(1440 * day) + 12h)) + [reading_at(at(0))]
+  var wanted: List<Text> = [
+    "Readings: {days.size + 1}",
+    "Left out, outside the tide table (1970-01-01T00:00:00Z to 1970-01-09T00:00:00Z): {days.size}",
+  ]
+  for first in 0..8 by 2 {
+    count = days.count(day => day == first or day == first + 1)
+    period = "1970-01-0{first + 1}T00:00:00Z to 1970-01-0{first + 3}T00:00:00Z"
+    if count > 0 {
+      wanted.push("Of those, in a hole in the table ({period}): {count}")
+    }
+  }
+
+  wanted.push("Corrected: 1, from 0 to 0 m deep")
+  expect readings(taken, tides, Survey(taken, tides, 0)) == wanted
 }
