@@ -15,12 +15,14 @@
 5. Every depth is corrected to the same water level, and a figure is never rounded deeper.
 6. If I swim a bearing for its distance, I arrive at the site.
 7. The chart fits my slate, in black and white only.
+8. If any depth on my slate rests on a tide that the report calls a guess, the slate says so.
 
 ## Other rules
 - Depths and heights are read to the nearest millimetre, and positions to the nearest centimetre.
 - Tide rows up to 3 hours apart are joined by a straight line. Rows further apart, up to 18 hours, are taken as a high and a low water, and joined by the rule of twelfths.
 - A hole is the time strictly between neighbouring tide rows that are over 18 hours apart, and is outside the table. Exactly 18 hours is covered, and a reading at a row's own time is always kept, at that row's height.
 - After its `Left out` line, the report has a line for each hole that has readings in it, in time order, with the two rows' times and the count.
+- Exactly when the report warns that the tide is a guess, the legend says `Tide partly guessed` under the water level. That line takes a row like any other, and is never dropped to make room.
 - Tide rows may be in any order, and may repeat, but two heights for one time are refused.
 - A row that can't be read stops the run, with its line number. Rows of empty cells are skipped.
 - Headings may be in any case, and `lat`, `lon`, `lng` and `long` are accepted. Each column that's used has to be there exactly once.

@@ -90,7 +90,7 @@ pub fn Chart.new(charted: Survey, bed: Seabed, planned: [Site], settings: Settin
     charted.map.point(site.position) else fail ChartError.site_too_far(site.line)
   })
 
-  (shared, legs) = share_slate(settings, bed, planned)
+  (shared, legs) = share_slate(settings, charted, bed, planned)
   view = View(charted.soundings.map(sounding => sounding.at) + site_points, shared.map)
 
   // Figures get their space first, and everything that can move fits around them.
@@ -122,12 +122,18 @@ pub fn Chart.new(charted: Survey, bed: Seabed, planned: [Site], settings: Settin
 
 // Lists the leg between every two sites if that leaves the map over half of the slate, or costs it
 // nothing. Otherwise it lists the leg from each site to the next.
-fn share_slate(settings: Settings, bed: Seabed, planned: [Site]) -> (Layout, List<Leg>) {
+fn share_slate(
+  settings: Settings,
+  charted: Survey,
+  bed: Seabed,
+  planned: [Site],
+) -> (Layout, List<Leg>) {
   claim if succeeds { settings.slate.holds(result.0.map) }
 
   key = Key {
     title: settings.title,
     level: settings.level,
+    is_tide_guessed: charted.is_tide_guessed(),
     interval: settings.interval,
     shallows: settings.shallows(),
     max_gap: bed.max_gap * 10,

@@ -30,15 +30,25 @@ const note_width = 26
 const name_width = 22
 
 // The lengths are in millimetres.
-pub data Key { title: Text, level: Int, interval: Int, shallows: Int, max_gap: Int }
+pub data Key {
+  title: Text,
+  level: Int,
+  is_tide_guessed: Bool,
+  interval: Int,
+  shallows: Int,
+  max_gap: Int,
+}
 
 pub fn Key.entries(self) -> List<Entry> {
   tide = if @level == 0 { "below datum" } else { "at a {metres_text(@level)} m tide" }
+  var depths = wrap("Metres {tide}", note_width)
+  if @is_tide_guessed { depths.push("Tide partly guessed") }
+  depths.push("Contours every {metres_text(@interval)} m")
   [
     :title(wrap(@title, title_width)),
     :scale_and_north,
     :notes(["True north is up"]),
-    :notes(wrap("Metres {tide}", note_width) + ["Contours every {metres_text(@interval)} m"]),
+    :notes(depths),
     :sample(:shallow, "{metres_text(@shallows)} m or less"),
     :sample(:surveyed, "Deeper"),
     :sample(:unsurveyed, "Not surveyed"),

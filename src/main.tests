@@ -419,3 +419,40 @@ test "the warning of a guess counts only readings that are kept" with scenarios 
     ]
   })
 }
+
+test "the slate says that the tide is guessed exactly when the report does" with scenarios {
+  (time, is_guess) = each(
+    ("04T05:00:00Z", false),
+    ("04T07:00:00Z", false),
+    ("04T07:00:01Z", true),
+    ("04T12:59:59Z", true),
+    ("04T13:00:00Z", false),
+    ("04T13:30:00Z", false),
+    ("04T23:00:00Z", true),
+    ("05T17:00:00Z", false),
+  )
+  rows = [
+    "04T06:00Z,0.5", "04T07:00Z,1", "04T13:00Z,2.2", "04T14:00Z,1.8", "05T08:00Z,1", "06T02:01Z,2",
+  ]
+  tide_table = "time,height\n" + rows.map(row => "2027-01-{row}\n").join("")
+  with_tool(() => {
+    result = chart_january(tide_table, ["04T06:30:00Z,0,0,4", "{time},0,0.0001,5"])
+    expect result.exit_code == 0
+    expect result.stderr.contains("the tide is a guess") == is_guess
+    expect result.stdout.contains(">Tide partly guessed<") == is_guess
+  })
+}
+
+test "on any slate, the guess is noted just under the water level" with scenarios {
+  slate = each("200x150", "100x150", "300x70", "90x120")
+  (level, words) = each(("0", "Metres below datum"), ("-99.999", "Metres at a -99.999 m tide"))
+  with_tool(() => {
+    write_file("tides", "{tides}\n2027-01-05T16:00:00+10:00,0.5")
+    drawn = chart("--sites sites --slate {slate} --level {level}").stdout
+
+    // Each of the legend's paragraphs is one line of the SVG.
+    paragraph = drawn.lines().first_where(line => line.contains(words)) else panic("it has a level")
+    expect paragraph.split_text("</text>").filter_map(text => text.cut('>').1)
+      == [words, "Tide partly guessed", "Contours every 2 m"]
+  })
+}

@@ -19,10 +19,9 @@ pub fn readings(all: [Reading], tides: tide.Table, charted: Survey) -> List<Text
     "Corrected: {charted.soundings.size}, from {metres_text(least)} to {metres_text(greatest)} m deep"
   )
 
-  doubtful = all.count(reading => tides.is_guess(reading.time))
-  if doubtful > 0 {
+  if charted.is_tide_guessed() {
     lines.push(
-      "Warning: the tide is a guess for {doubtful.with_noun("reading", "readings")}, between rows over {hours_text(tide.longest_straight_step)} apart that don't look like a high and a low water"
+      "Warning: the tide is a guess for {charted.guessed_tides.with_noun("reading", "readings")}, between rows over {hours_text(tide.longest_straight_step)} apart that don't look like a high and a low water"
     )
   }
 

@@ -12,6 +12,8 @@ pub type Survey {
   pub readonly soundings: List<Sounding>,
   // How many readings were left out because the tide table doesn't cover their time.
   pub readonly outside_tides: Int,
+  // How many of the soundings were corrected by a tide that's only a guess.
+  pub readonly guessed_tides: Int,
 }
   claim @soundings.size > 0
 
@@ -33,7 +35,11 @@ pub fn Survey.new(readings: [Reading], tides: tide.Table, level: Height) -> Surv
     result.outside_tides == readings.count(reading => not tides.covers(reading.time))
   }
 
-  // Each of the others becomes one sounding, at its own place and corrected for its own time.
+  claim if succeeds {
+    result.guessed_tides == covered.count(reading => tides.is_guess(reading.time))
+  }
+
+  // Each covered reading becomes one sounding, at its own place and corrected for its own time.
   claim if succeeds {
     result.soundings.size == covered.size and every i, reading in covered {
       result.map.point(reading.position) == result.soundings[i].at
@@ -61,8 +67,11 @@ pub fn Survey.new(readings: [Reading], tides: tide.Table, level: Height) -> Surv
     soundings.push(Sounding { at, depth })
   }
 
-  Survey { map, soundings, outside_tides: readings.size - inside.size }
+  guessed_tides = inside.count(reading => tides.is_guess(reading.time))
+  Survey { map, soundings, outside_tides: readings.size - inside.size, guessed_tides }
 }
+
+pub fn Survey.is_tide_guessed(self) -> Bool { @guessed_tides > 0 }
 
 // Returns the least depth and the greatest.
 pub fn Survey.depth_range(self) -> (Depth, Depth) {
