@@ -291,6 +291,10 @@ def check(tables, width, height, max_gap, interval, level="0", variation=None, i
     datum = "Metres below datum" if level == "0" else f"Metres at a {level} m tide"
     key = [north, datum, f"Contours every {interval} m", f"{shallows / 1000:g} m or less", f"(gaps over {max_gap} m)"]
     assert all(line in " ".join(legend) for line in key), legend
+    warned = re.findall(r"the tide is a guess for (\d+) reading", run.stderr)
+    assert warned == ([str(survey.guesses)] if survey.guesses else [])
+    above_note = [above for above, line in itertools.pairwise(legend) if line == "Tide partly guessed"]
+    assert above_note == ([datum] if survey.guesses else [])
     return [depth for depth, _ in numbers(part["figures"])], [depth for depth, _ in numbers(part["labels"])]
 
 
@@ -306,3 +310,4 @@ figures, _ = check(made_up.drying_flat(), 210, 297, max_gap=18.5, interval=3, le
 assert min(figures) < -10 and max(figures) > 10
 figures, _ = check(made_up.deep_bank(), 360, 260, max_gap=800, interval=100, level="1.5", variation=12)
 assert min(figures) < 100 and max(figures) > 1000
+check(made_up.three_days(), 300, 250, max_gap=25, interval=2)

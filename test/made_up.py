@@ -57,3 +57,10 @@ def deep_bank():
     """A bank 8 km wide that lies across 180°, with figures of three, four and five digits."""
     tides = [(0, "-0.3"), (60, "0.1"), (240, "1.2"), (480, "-0.2")]
     return survey((-16.8, 179.99), 4000, lambda x, y: 30 + 600 * (x * x + y * y), tides)
+
+
+def three_days():
+    """A slope whose tide table lacks a few hours of the first day, and all of the second."""
+    tides = [(0, "0.5"), (60, "1.0"), (420, "2.2"), (480, "1.8"), (660, "0.7"), (840, "0.4")]
+    tides += [(2520, "2.9"), (2890, "0.3"), (3265, "2.7"), (3640, "0.5")]
+    return survey((12.1, -68.3), 120, lambda x, y: 16 + 12 * x + 2 * math.sin(4 * y), tides)

@@ -10,14 +10,28 @@ def seconds(row):
 
 def tide_at(time, tides):
     """Returns the height in metres, or None outside the table."""
+    if time in dict(tides):
+        return dict(tides)[time]
     for (start, first), (end, second) in zip(tides, tides[1:]):
-        if start <= time <= end:
+        if start < time < end and end - start <= 18 * 3600:
             share = Fraction(time - start, end - start)
             if end - start > 3 * 3600:
                 twelfths = enumerate([1, 2, 3, 3, 2, 1])
                 share = sum(Fraction(n, 12) * min(max(6 * share - sixth, 0), 1) for sixth, n in twelfths)
             return first + (second - first) * share
     return None
+
+
+def is_guess(time, tides):
+    """Whether a time that's inside the table is in a long step that isn't between high and low."""
+    turns = {tides[0][0], tides[-1][0]}
+    for (start, first), (middle, height), (end, last) in zip(tides, tides[1:], tides[2:]):
+        if min(middle - start, end - middle) > 3 * 3600 and not min(first, last) <= height <= max(first, last):
+            turns.add(middle)
+    return any(
+        start < time < end and end - start > 3 * 3600 and not {start, end} <= turns
+        for (start, _), (end, _) in zip(tides, tides[1:])
+    )
 
 
 def position(row):
@@ -38,6 +52,7 @@ class Survey:
         tides = sorted((seconds(row), Fraction(row["height"])) for row in tide_rows)
         heights = [tide_at(seconds(row), tides) for row in readings]
         kept = [(row, height) for row, height in zip(readings, heights) if height is not None]
+        self.guesses = sum(is_guess(seconds(row), tides) for row, _ in kept)
         latitudes, longitudes = zip(*(position(row) for row, _ in kept))
         west_to_east = sorted(longitudes, key=lambda longitude: (longitude - longitudes[0] + 180) % 360)
         self.centre = sorted(latitudes)[len(kept) // 2], west_to_east[len(kept) // 2]
