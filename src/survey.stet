@@ -58,9 +58,15 @@ pub fn Survey.new(readings: [Reading], tides: tide.Table, level: Height) -> Surv
   if inside.is_empty() { fail SurveyError.all_outside_tides(readings.size) }
 
   map = FlatMap(earth.middle(inside.map(reading => reading.position)))
+  prove identical(inside, covered)
+  prove identical(map, map_of_covered)
   var soundings = List<Sounding>()
   for done, reading in inside {
     invariant soundings.size == done
+    invariant every i in 0..done { map.point(inside[i].position) == soundings[i].at }
+    invariant every i in 0..done {
+      tides.correct(inside[i].depth, inside[i].time, level) == soundings[i].depth
+    }
 
     at = map.point(reading.position) else fail SurveyError.too_far(reading.line)
     depth = tides.correct(reading.depth, reading.time, level) else panic("the table covers it")
