@@ -86,6 +86,11 @@ pub fn Chart.new(charted: Survey, bed: Seabed, planned: [Site], settings: Settin
     }
   }
 
+  // If any depth rests on a guessed tide, the legend says so.
+  claim if succeeds and charted.guessed_tides > 0 {
+    any placed in result.legend { legend.warns_of_guess(placed.entry) }
+  }
+
   site_points = planned.map(site => {
     charted.map.point(site.position) else fail ChartError.site_too_far(site.line)
   })
@@ -129,6 +134,9 @@ fn share_slate(
   planned: [Site],
 ) -> (Layout, List<Leg>) {
   claim if succeeds { settings.slate.holds(result.0.map) }
+  claim if succeeds and charted.guessed_tides > 0 {
+    any placed in result.0.legend { legend.warns_of_guess(placed.entry) }
+  }
 
   key = Key {
     title: settings.title,

@@ -15,10 +15,18 @@ pub data Placed { at: Place, entry: Entry }
 
 pub data Layout { map: Rect, legend: List<Placed> }
 
+// Only a space may be dropped.
+spec fn holds_all(shown: [Placed], entries: [Entry]) -> Bool {
+  every entry in entries {
+    entry is :space or any placed in shown { placed.entry == entry }
+  }
+}
+
 // Puts the legend to the right of the map on a wide slate, and below it on a tall one, unless it
 // only fits the other way. Returns none if there isn't room for both.
 pub fn Layout.of(slate: Slate, entries: [Entry]) -> Layout? {
   claim if result is some(layout) { slate.holds(layout.map) }
+  claim if result is some(layout) { holds_all(layout.legend, entries) }
 
   inside = slate.inside()
   if slate.width >= slate.height {
@@ -52,8 +60,18 @@ fn below(inside: Rect, entries: [Entry]) -> Layout? {
 
 // Fills one column after another. Returns none if an entry is taller than a column.
 fn flow(entries: [Entry], rows: Int) -> List<List<Entry>>? {
+  claim if result is some(filled) {
+    every entry in entries {
+      entry is :space or any column in filled { column.has(entry) }
+    }
+  }
+
   var columns = List<List<Entry>>(), free = 0
-  for entry in entries {
+  for done, entry in entries {
+    invariant every earlier in entries[..done] {
+      earlier is :space or any column in columns { column.has(earlier) }
+    }
+
     if entry.rows() > rows { return none }
     if entry.rows() > free or columns.is_empty() {
       if entry is :space { continue }
@@ -69,6 +87,8 @@ fn flow(entries: [Entry], rows: Int) -> List<List<Entry>>? {
 }
 
 fn place(columns: [List<Entry>], corner: Place) -> List<Placed> {
+  claim every column in columns { holds_all(result, column) }
+
   var placed = List<Placed>()
   for index, column in columns {
     var y = corner.y

@@ -24,6 +24,10 @@ pub fn Entry.rows(self) -> Int {
   }
 }
 
+pub spec fn warns_of_guess(entry: Entry) -> Bool {
+  entry is :notes(lines) and lines.has("Tide partly guessed")
+}
+
 // How many characters of the monospace font fit across a column.
 const title_width = 17
 const note_width = 26
@@ -40,6 +44,10 @@ pub data Key {
 }
 
 pub fn Key.entries(self) -> List<Entry> {
+  claim if @is_tide_guessed {
+    any entry in result { warns_of_guess(entry) }
+  }
+
   tide = if @level == 0 { "below datum" } else { "at a {metres_text(@level)} m tide" }
   var depths = wrap("Metres {tide}", note_width)
   if @is_tide_guessed { depths.push("Tide partly guessed") }
