@@ -61,3 +61,13 @@ test "a table may span thousands of years" {
   expect tides.correct(5000, at(2_000_000_000), 0) is none
   expect tides.correct(5000, at(4_000_000_000), 0) == -95_000
 }
+
+test "the guess has the limits that README.md gives" {
+  // A high water is missing next to the first row, and then both a high and a low are.
+  expect not table_of([(0, 500), (744, 400), (1116, 3000)]).is_guess(at(372))
+  expect not table_of([(0, 3000), (360, 500), (1430, 2900), (1800, 400)]).is_guess(at(720))
+
+  // No row is missing from a table that's spaced every 4 hours, or from the day before a hole.
+  expect table_of([(0, 0), (240, 900), (480, 2000), (720, 2500)]).is_guess(at(300))
+  expect table_of([(0, 500), (372, 2800), (2604, 3000), (2976, 400)]).is_guess(at(180))
+}
