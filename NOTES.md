@@ -1,11 +1,7 @@
 # Notes
 
 ## Open questions
-- **How wide is a gap?** It's taken as the distance between two readings that a triangle would join. A triangle with any side over the limit is left blank.
-- **May a figure differ from the reading at its centre?** It does when a shallower reading lies under it, having lost its own space to a still shallower one. The figure then shows that shallower depth, so on a steep slope it gives its shallow edge.
-- **May a deep figure stand beside a shallow reading that has none?** It does. With heads of 1.9 m and 2.0 m about 12 mm apart, the second loses to the first, and 9.9 can be printed 4 mm beyond it. Only the contours show that head. Dropping every figure that's near a shallower reading would leave a slope with almost none.
-- **Should a bad fix or a false depth be left out?** They're charted, with no warning. One fix 11 km off takes the example from 1:3,000 to 1:91,000. A sounder's 0 or 9999 for "no bottom" becomes a shoal or a pit, and 200 such pits make an SVG of 210 MB. Leaving them out needs limits from the team, since a lone shallow reading may be a real head.
-- **Which sites get a bearing?** Every pair, if the slate has room. Otherwise each site and the next in the file. The report always has every pair.
+None.
 
 ## Rules that must always hold
 1. Contours never cross each other.
@@ -26,20 +22,24 @@
 - Tide rows may be in any order, and may repeat, but two heights for one time are refused.
 - A row that can't be read stops the run, with its line number. Rows of empty cells are skipped.
 - Headings may be in any case, and `lat`, `lon`, `lng` and `long` are accepted. Each column that's used has to be there exactly once.
-- A depth is from 0 to 11,000 m, and a tide's height is within 100 m of the datum. No spikes are filtered out.
+- A depth is from 0 to 11,000 m, and a tide's height is within 100 m of the datum.
+- Bad fixes and false depths, such as a sounder's 0 or 9999 for "no bottom", are charted with no warning.
 - A site, or a reading inside the tide table, is refused if it's over 100 km from the survey's median position. A nearer stray fix is charted, and shrinks the scale.
 - If no reading is inside the tide table, there's no chart. If no triangle is within the limit, the chart has figures but no contours, and the report warns.
+- A gap is the length of a triangle's side. A triangle with any side over the limit is left blank.
 - Of readings at one position, the shallowest is used.
 - A reading that's exactly at a contour's depth is on its shallow side. Contours aren't smoothed.
 - The shallows reach to the first contour that's at least 5 m deep.
 - Figures compete when they're under 7 mm apart. Of equal depths, the earlier reading wins.
+- A figure shows the least depth under it, which needn't be the reading at its centre.
+- A deep figure may stand beside a head that lost its space to a shallower one. Only the contours show that head.
 - A reading that's in no triangle can still have a figure.
 - A figure moves up to 6 mm to clear a site's dot. If that isn't enough, it's drawn over the dot.
 - The line from a site's dot to its letter keeps clear of other dots and letters, figures and labels. If no such place is found, the letter takes the nearest room, and a warning names each letter whose line isn't clear.
 - A contour is only labelled where the label touches no other contour, so short or crowded ones have none. The report warns if no contour has one.
 - True north is up, and the scale is the closest round one that shows every reading and site, up to 1:100.
 - Bearings are in whole degrees and distances in whole metres. Sites under half a metre apart have no bearing.
-- Every pair of sites is listed on the slate if that leaves the map 55% of it, or costs the map nothing.
+- Every pair of sites is listed on the slate if that leaves the map 55% of it, or costs the map nothing. Otherwise it has the leg from each site to the next in the file. The report always has every pair.
 - The legend is beside the map on a wide slate and below it on a tall one, unless it only fits the other way.
 - A slate with no room for the legend and a map 35 mm across is refused, and so are sites too crowded to letter.
 - `--out` may not name an input, and a failed run leaves the old chart as it was.
