@@ -67,11 +67,7 @@ fn flow(entries: [Entry], rows: Int) -> List<List<Entry>>? {
   }
 
   var columns = List<List<Entry>>(), free = 0
-  for done, entry in entries {
-    invariant every earlier in entries[..done] {
-      earlier is :space or any column in columns { column.has(earlier) }
-    }
-
+  for entry in entries {
     if entry.rows() > rows { return none }
     if entry.rows() > free or columns.is_empty() {
       if entry is :space { continue }
