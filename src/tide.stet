@@ -211,7 +211,7 @@ fn twelfths_done(elapsed: i128, whole: i128) -> i128 {
 pub fn Table.correct(self, measured: MeasuredDepth, time: Moment, level: Height) -> Depth? {
   claim (result is not none) == @covers(time)
 
-  // No depth rests on another day's tide alone.
+  // No depth rests on a tide that's made up far from every row.
   claim if result is not none {
     any row in @rows { time - row.time <= 9h and row.time - time <= 9h }
   }
