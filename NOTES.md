@@ -7,11 +7,13 @@ None.
 1. Contours never cross each other.
 2. No contour passes through a gap wider than my limit, and water that we didn't survey stays blank.
 3. When depth figures compete for space, the shallowest is kept, and no figure hides shallower water than it says.
-4. A reading taken before the tide table, after it, or in a hole of over 18 hours is left out and counted. No other reading is lost.
+4. A reading taken before the tide table, after it, or in a hole of over 18 hours is left out and counted. No other reading is lost, unless I ask for `--clean`.
 5. Every depth is corrected to the same water level, and a figure is never rounded deeper.
 6. If I swim a bearing for its distance, I arrive at the site.
 7. The chart fits my slate, in black and white only.
 8. If any depth on my slate rests on a tide that the report calls a guess, the slate says so.
+9. With `--clean`, every reading is either charted, or counted and listed once with its reason. The map is the one I'd get by deleting the listed lines and not cleaning, given the same room on the slate.
+10. Shallow water that a second reading bears out is never dropped as a shallow spike. If any shallow spike is dropped, my slate says so.
 
 ## Other rules
 - Depths and heights are read to the nearest millimetre, and positions to the nearest centimetre.
@@ -20,11 +22,11 @@ None.
 - After its `Left out` line, the report has a line for each hole that has readings in it, in time order, with the two rows' times and the count.
 - Exactly when the report warns that the tide is a guess, the legend says `Tide partly guessed` under the water level. That line takes a row like any other, and is never dropped to make room.
 - Tide rows may be in any order, and may repeat, but two heights for one time are refused.
-- A row that can't be read stops the run, with its line number. Rows of empty cells are skipped.
+- A row that can't be read stops the run, with its line number. With `--clean`, a reading's position or depth that can't be read doesn't. Rows of empty cells are skipped.
 - Headings may be in any case, and `lat`, `lon`, `lng` and `long` are accepted. Each column that's used has to be there exactly once.
-- A depth is from 0 to 11,000 m, and a tide's height is within 100 m of the datum.
-- Bad fixes and false depths, such as a sounder's 0 or 9999 for "no bottom", are charted with no warning.
-- A site, or a reading inside the tide table, is refused if it's over 100 km from the survey's median position. A nearer stray fix is charted, and shrinks the scale.
+- A depth is from 0 to 11,000 m before the draft is added, and a tide's height is within 100 m of the datum.
+- Without `--clean`, bad fixes and false depths, such as a sounder's 0 or 9999 for "no bottom", are charted with no warning.
+- A site, or a reading that isn't left out or dropped, is refused if it's over 100 km from the median position of such readings. A nearer stray fix that isn't dropped is charted, and shrinks the scale.
 - If no reading is inside the tide table, there's no chart. If no triangle is within the limit, the chart has figures but no contours, and the report warns.
 - A gap is the length of a triangle's side. A triangle with any side over the limit is left blank.
 - Of readings at one position, the shallowest is used.
@@ -43,3 +45,12 @@ None.
 - The legend is beside the map on a wide slate and below it on a tall one, unless it only fits the other way.
 - A slate with no room for the legend and a map 35 mm across is refused, and so are sites too crowded to letter.
 - `--out` may not name an input, and a failed run leaves the old chart as it was.
+- `no bottom` goes by the logged depth to the nearest millimetre, before the draft and the tide. Spikes go by the depth after those and `--level`.
+- Cleaning measures a straight line between two positions, to a few micrometres, and doesn't use the map.
+- A neighbour's 10 seconds count either way, so the file needn't be in time order.
+- Any reading that reaches step 4 can bear another out, even one that's dropped there.
+- A line in `--keep` is still a neighbour, can bear another out, and counts as unchecked only if it lacks neighbours. `--keep` may be repeated.
+- Lines are counted from the top of the file, with the header and empty rows. A row of several lines goes by its first.
+- A wrong `--keep` is reported ahead of `nothing to chart`.
+- `Lone shoals removed` takes a row of the legend like any other, and is never dropped to make room.
+- The `--dropped` list is saved just before the chart, so a run that has no chart to write leaves the old list too.
