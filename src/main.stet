@@ -10,7 +10,7 @@ import ./seabed { Seabed }
 import ./sites { Site, Variation }
 import ./survey { Survey }
 import ./svg
-import ./units { HeightInMetres, millimetres }
+import ./units { DraftInMetres, HeightInMetres, millimetres }
 
 type GapInMetres = Decimal(2) where 0.01 <= it <= 200_000, "must be from 0.01 to 200,000 metres"
 type IntervalInMetres = Decimal(1) where 0.1 <= it <= 11_000, "must be from 0.1 to 11,000 metres"
@@ -27,6 +27,8 @@ data Options {
   max_gap: GapInMetres = 30,  // leave water blank where readings are further apart than this
   level: HeightInMetres = 0.0,  // show depths for a tide this high above the table's datum
   variation: Variation?,  // give magnetic bearings, for a compass that points this far east of true
+  // the sounder's depth below the surface, which is added to every depth
+  draft: DraftInMetres = 0.0,
 }
 
 Options is cli.Cli {
@@ -39,7 +41,8 @@ Options is cli.Cli {
   interval as "--interval METRES",
   max_gap as "--max-gap METRES",
   level as "--level METRES",
-  variation as "--variation DEGREES"
+  variation as "--variation DEGREES",
+  draft as "--draft METRES"
 }
 
 table Trouble | exit_code: u8 {
@@ -82,7 +85,10 @@ fn run(options: Options) {
   refuse_to_overwrite(options)
 
   level = millimetres(options.level)
-  charted = Survey(readings, tides, level) catch e { fail bad_input(options.readings, "{e}") }
+  draft = millimetres(options.draft)
+  charted = Survey(readings, tides, level, draft) catch e {
+    fail bad_input(options.readings, "{e}")
+  }
 
   bed = Seabed(charted.soundings, options.max_gap.units)
   settings = Settings {

@@ -456,3 +456,38 @@ test "on any slate, the guess is noted just under the water level" with scenario
       == [words, "Tide partly guessed", "Contours every 2 m"]
   })
 }
+
+const steady_tide = "time,height\n2027-01-05T10:00:00Z,1.0\n2027-01-05T11:00:00Z,1.0\n"
+
+// Each row is a reading from 5 January 2027, and begins with its time of day.
+fn write_log(rows: [Text]) {
+  write_file("tides", steady_tide)
+  write_file("readings", header + rows.map(row => "2027-01-05T{row}\n").join(""))
+}
+
+// A reading every 5 seconds and 11 m, with no bottom on line 3, and spikes on lines 4 and 7.
+fn noisy_track() -> List<Text> {
+  depths = "12 0 4.2 12 12 24 12 12 14 12 6 6.5 12 12 10 12".words().list()
+  List.filled_by(depths.size, i => {
+    "10:0{i / 12}:{(i % 12 * 5).zero_pad(2)}Z,-16.765,146.{2620 + i},{depths[i]}"
+  })
+}
+
+test "the draft is added to every depth" with scenarios {
+  with_tool(() => {
+    write_log(noisy_track())
+    expect chart("--draft 0.4").stderr
+      .contains("): 0\nCorrected: 16, from -0.6 to 23.4 m deep\nRepeats")
+    expect chart("--draft 0") == chart()
+    expect chart("--draft {each("-0.1", "10.001", "NaN")}").exit_code == 2
+  })
+}
+
+test "the greatest depth can have the greatest draft, tide and level" with scenarios {
+  with_tool(() => {
+    write_log(["10:00:00Z,0,0,11000", "10:00:00Z,0,0.0001,11000", "11:00:00Z,0.0001,0,0"])
+    write_file("tides", "time,height\n2027-01-05T10:00:00Z,-100\n2027-01-05T11:00:00Z,100\n")
+    expect chart("--draft 10 --level 100 --interval 1000").stderr
+      .contains("from 10 to 11210 m deep")
+  })
+}

@@ -2,9 +2,9 @@
 import ./earth { FlatMap, Position }
 import ./plane { Point }
 import ./tide
-import ./units { Depth, Height, MeasuredDepth }
+import ./units { Depth, Draft, Height, LoggedDepth }
 
-pub data Reading { line: Int, time: Moment, position: Position, depth: MeasuredDepth }
+pub data Reading { line: Int, time: Moment, position: Position, depth: LoggedDepth }
 pub data Sounding { at: Point, depth: Depth }
 
 pub type Survey {
@@ -29,7 +29,12 @@ SurveyError is Shown {
   }
 }
 
-pub fn Survey.new(readings: [Reading], tides: tide.Table, level: Height) -> Survey {
+pub fn Survey.new(
+  readings: [Reading],
+  tides: tide.Table,
+  level: Height,
+  draft: Draft = 0,
+) -> Survey {
   spec covered = readings.filter(reading => tides.covers(reading.time))
   claim if succeeds {
     result.outside_tides == readings.count(reading => not tides.covers(reading.time))
@@ -43,7 +48,7 @@ pub fn Survey.new(readings: [Reading], tides: tide.Table, level: Height) -> Surv
   claim if succeeds {
     result.soundings.size == covered.size and every i, reading in covered {
       result.map.point(reading.position) == result.soundings[i].at
-        and tides.correct(reading.depth, reading.time, level) == result.soundings[i].depth
+        and tides.correct(reading.depth + draft, reading.time, level) == result.soundings[i].depth
     }
   }
 
@@ -65,11 +70,12 @@ pub fn Survey.new(readings: [Reading], tides: tide.Table, level: Height) -> Surv
     invariant soundings.size == done
     invariant every i in 0..done { map.point(inside[i].position) == soundings[i].at }
     invariant every i in 0..done {
-      tides.correct(inside[i].depth, inside[i].time, level) == soundings[i].depth
+      tides.correct(inside[i].depth + draft, inside[i].time, level) == soundings[i].depth
     }
 
     at = map.point(reading.position) else fail SurveyError.too_far(reading.line)
-    depth = tides.correct(reading.depth, reading.time, level) else panic("the table covers it")
+    depth =
+      tides.correct(reading.depth + draft, reading.time, level) else panic("the table covers it")
     soundings.push(Sounding { at, depth })
   }
 
