@@ -1,13 +1,17 @@
 // Reads the team's CSV files. Columns are found by name, and any others are ignored.
 import csv
+import ./cleaning { RawReading }
 import ./earth { Latitude, Longitude, Position }
 import ./sites { Site }
 import ./survey { Reading }
 import ./tide
-import ./units { DepthInMetres, HeightInMetres, millimetres }
+import ./units { DepthInMetres, HeightInMetres, LoggedDepth, millimetres }
 
 data ReadingRow { time: Moment, latitude: Latitude, longitude: Longitude, depth: DepthInMetres }
 ReadingRow is csv.Csv
+
+data RawRow { time: Moment, latitude: Text, longitude: Text, depth: Text }
+RawRow is csv.Csv
 
 data TideRow { time: Moment, height: HeightInMetres }
 TideRow is csv.Csv
@@ -24,6 +28,32 @@ pub fn readings(text: Str) -> List<Reading> {
   })
 
   found
+}
+
+// Reads a sounder's own log, in which a position or a depth may be anything.
+pub fn raw_readings(text: Str) -> List<RawReading> {
+  var found = List<RawReading>()
+  each_row<RawRow>(text, (row, line) => {
+    found.push(RawReading {
+      line,
+      time: row.time,
+      position: row.position(),
+      depth: row.logged_depth(),
+    })
+  })
+
+  found
+}
+
+fn RawRow.position(self) -> Position? {
+  Position {
+    latitude: try Latitude.of(try @latitude.to_float()),
+    longitude: try Longitude.of(try @longitude.to_float()),
+  }
+}
+
+fn RawRow.logged_depth(self) -> LoggedDepth? {
+  millimetres(try DepthInMetres.of(try @depth.to_float()))
 }
 
 pub fn tide_table(text: Str) -> tide.Table {

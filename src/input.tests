@@ -41,3 +41,46 @@ test "a file that's cut short is refused" {
     "name,lat,lon,note\nWall,1,2,x\n{each("Cave,1,2", "Cave,1,2,\"x", "Cave")}"
   ) fails
 }
+
+test "a raw log has a number exactly where a tidy one would accept it, and the same number" {
+  cell = each(
+    "4",
+    " 4.5\t",
+    "+4",
+    ".5",
+    "5.",
+    "1e1",
+    "1E-2",
+    "-0",
+    "007",
+    "\"4\"",
+    "1.500",
+    "0.0005",
+    "90",
+    "90.001",
+    "-180",
+    "180.1",
+    "11000",
+    "11000.001",
+    "1e999",
+    "1e-999",
+    "",
+    " ",
+    "-",
+    "NaN",
+    "inf",
+    "0x10",
+    "1_0",
+    "4 m",
+    "\"4,5\"",
+    "\"4\n\"",
+    "null",
+  )
+  text = "time,lat,lon,depth\n2027-01-05T10:00:00Z,{each("{cell},2,3", "1,{cell},3", "1,2,{cell}")}"
+  whole = raw_readings(text).filter_map(raw => {
+    Reading { line: raw.line, time: raw.time, position: try raw.position, depth: try raw.depth }
+  })
+
+  expect raw_readings(text).size == 1
+  expect whole == (readings(text) catch _ { List<Reading>() })
+}

@@ -3,17 +3,20 @@ import cli
 import io
 import system
 import ./chart { Chart, Settings }
+import ./cleaning { Cleaned, RawReading, Rules }
 import ./input
 import ./paper { Slate }
 import ./report
 import ./seabed { Seabed }
 import ./sites { Site, Variation }
-import ./survey { Survey }
+import ./survey { Reading, Survey }
 import ./svg
+import ./tide
 import ./units { DraftInMetres, HeightInMetres, millimetres }
 
 type GapInMetres = Decimal(2) where 0.01 <= it <= 200_000, "must be from 0.01 to 200,000 metres"
 type IntervalInMetres = Decimal(1) where 0.1 <= it <= 11_000, "must be from 0.1 to 11,000 metres"
+type LimitInMetres = F64 where 0.1 <= it <= 11_000.0, "must be from 0.1 to 11,000 metres"
 
 // Draws a contoured chart for a diver's slate from a boat's depth readings.
 data Options {
@@ -29,7 +32,9 @@ data Options {
   variation: Variation?,  // give magnetic bearings, for a compass that points this far east of true
   // the sounder's depth below the surface, which is added to every depth
   draft: DraftInMetres = 0.0,
-}
+  clean: Bool,                // drop bad fixes and false echoes from a raw log
+  max_depth: LimitInMetres?,  // with --clean, a greater depth means no bottom (default: 200)
+} where clean or max_depth is none, "--max-depth needs --clean"
 
 Options is cli.Cli {
   readings as "READINGS",
@@ -42,8 +47,11 @@ Options is cli.Cli {
   max_gap as "--max-gap METRES",
   level as "--level METRES",
   variation as "--variation DEGREES",
-  draft as "--draft METRES"
+  draft as "--draft METRES",
+  max_depth as "--max-depth METRES"
 }
+
+fn Options.rules(self) -> Rules { Rules { max_depth: millimetres(@max_depth else 200.0) } }
 
 table Trouble | exit_code: u8 {
   bad_input   | 1
@@ -78,23 +86,60 @@ fn refuse_to_overwrite(options: Options) {
   }
 }
 
+type SounderLog = tidy(List<Reading>) | raw(List<RawReading>)
+
+fn load_log(options: Options) -> SounderLog {
+  if options.clean { return :raw(load(options.readings, input.raw_readings)) }
+  :tidy(load(options.readings, input.readings))
+}
+
+// The soundings to chart, and the report's lines on what became of the readings.
+data Corrected { charted: Survey, summary: List<Text> }
+
+// Takes the log, so that its memory is free again before the triangles are made.
+fn correct(take log: SounderLog, tides: tide.Table, options: Options) -> Corrected {
+  match log {
+    :tidy(readings) => {
+      charted = survey_of(readings, tides, options)
+      summary = report.readings(readings.map(reading => reading.time), tides, charted)
+      Corrected { charted, summary }
+    }
+    :raw(readings) => {
+      cleaned = clean(readings, tides, options)
+      charted = survey_of(cleaned.readings(), tides, options)
+      summary = report.readings(readings.map(reading => reading.time), tides, charted, cleaned)
+      Corrected { charted, summary }
+    }
+  }
+}
+
+fn clean(log: [RawReading], tides: tide.Table, options: Options) -> Cleaned {
+  cleaned = Cleaned(log, tides, options.rules())
+  if cleaned.kept.is_empty() {
+    fail bad_input(options.readings, report.nothing_left(cleaned))
+  }
+
+  cleaned
+}
+
+fn survey_of(readings: [Reading], tides: tide.Table, options: Options) -> Survey {
+  Survey(readings, tides, millimetres(options.level), millimetres(options.draft)) catch e {
+    fail bad_input(options.readings, "{e}")
+  }
+}
+
 fn run(options: Options) {
-  readings = load(options.readings, input.readings)
+  log = load_log(options)
   tides = load(options.tides, input.tide_table)
   planned = if options.sites is some(file) { load(file, input.dive_sites) } else { List<Site>() }
   refuse_to_overwrite(options)
 
-  level = millimetres(options.level)
-  draft = millimetres(options.draft)
-  charted = Survey(readings, tides, level, draft) catch e {
-    fail bad_input(options.readings, "{e}")
-  }
-
+  Corrected { charted, summary } = correct(log, tides, options)
   bed = Seabed(charted.soundings, options.max_gap.units)
   settings = Settings {
     title: input.one_line(options.title),
     slate: options.slate,
-    level,
+    level: millimetres(options.level),
     interval: options.interval.units * 100,
     variation: options.variation,
   }
@@ -108,10 +153,7 @@ fn run(options: Options) {
     fail Failure { trouble: :unwritable, message: "couldn't write the chart: {e}" }
   }
 
-  lines = report.readings(readings, tides, charted)
-    + report.triangles(bed)
-    + report.drawing(drawn)
-    + report.legs(planned, drawn)
+  lines = summary + report.triangles(bed) + report.drawing(drawn) + report.legs(planned, drawn)
   io.print_error(lines.join("\n"))
 }
 

@@ -491,3 +491,75 @@ test "the greatest depth can have the greatest draft, tide and level" with scena
       .contains("from 10 to 11210 m deep")
   })
 }
+
+test "cleaning drops readings with no fix or no bottom, after those outside the tide table"
+    with scenarios {
+  with_tool(() => {
+    write_log([
+      "10:00:00Z,-16.765,146.262,8",
+      "10:01:00Z,0,0,8",
+      "10:02:00Z,,,",
+      "10:03:00Z,91,146.2621,8",
+      "10:04:00Z,-16.765,146.2622,0",
+      "10:05:00Z,-16.765,146.2623,",
+      "10:06:00Z,-16.765,146.2624,NaN",
+      "10:07:00Z,-16.765,146.2625,-1",
+      "10:08:00Z,-16.765,146.2626,200.001",
+      "10:09:00Z,-16.765,146.2627,200",
+      "11:00:01Z,0,0,",
+    ])
+    expect chart("--clean").stderr.starts_with("Readings: 11\n")
+    expect tide_lines(chart("--clean")) == [
+      "Left out, outside the tide table (2027-01-05T10:00:00Z to 2027-01-05T11:00:00Z): 1",
+      "Dropped: 8 (no fix 3, no bottom 5, stray fix 0, deep spike 0, shallow spike 0)",
+      "Corrected: 2, from 7 to 199 m deep",
+    ]
+    expect chart("--clean --draft 1").stderr.contains("Corrected: 2, from 8 to 200 m deep")
+    expect chart("--clean --max-depth 8").stderr.contains("Corrected: 1, from 7 to 7 m deep")
+  })
+}
+
+test "a bad time or a broken row stops a cleaning run like any other" with scenarios {
+  with_tool(() => {
+    write_log(["10:00:00Z,1,1,4", each("10:00:05,1,1,4", "10:00:05Z,1,1", "10:00:05Z,1,1,\"4")])
+    expect chart("--clean") == chart() and chart().exit_code == 1
+  })
+}
+
+test "a reading with no fix is still counted in its hole in the tide table" with scenarios {
+  with_tool(() => {
+    _ = chart_january(without_the_5th, ["04T10:30:00Z,0,1,6.5", "05T10:30:00Z,,,"])
+    expect chart("--clean").stderr.contains("to 2027-01-06T10:00:00Z): 1\nDropped: 0 (")
+  })
+}
+
+test "if cleaning leaves nothing, each reason is counted" with scenarios {
+  with_tool(() => {
+    write_log(["10:00:00Z,-16.765,146.262,0", "10:00:05Z,0,0,8", "11:00:01Z,-16.765,146.2622,8"])
+    expect chart("--clean") == refusal(
+      1,
+      "readings: nothing to chart: 3 readings, and none is left (outside tide table 1, no fix 1, no bottom 1, stray fix 0, deep spike 0, shallow spike 0)",
+    )
+    write_log([])
+    expect chart("--clean").stderr.contains("nothing to chart: 0 readings")
+  })
+}
+
+test "an option for cleaning needs --clean" with scenarios {
+  option = "--max-depth"
+  with_tool(() => {
+    write_log(noisy_track())
+    result = chart("{option} 12")
+    expect result.exit_code == 2 and result.stderr.contains("{option} needs --clean")
+    expect chart("--clean {option} 12").exit_code == 0
+  })
+}
+
+test "a limit for cleaning is from 0.1 to 11,000 metres" with scenarios {
+  option = "--max-depth"
+  (metres, exit_code) = each(("0.099", 2), ("0.1", 0), ("1.25", 0), ("11000", 0), ("11000.1", 2))
+  with_tool(() => {
+    write_log(["10:00:00Z,1,1,0.1"])
+    expect chart("--clean {option} {metres}").exit_code == exit_code
+  })
+}

@@ -1,20 +1,29 @@
 // Tells the team what became of their readings.
 import time { Timestamp }
 import ./chart { Chart }
+import ./cleaning { Cleaned, Reason }
 import ./marks
 import ./seabed { Seabed }
 import ./sites { Site }
-import ./survey { Reading, Survey }
+import ./survey { Survey }
 import ./tide
 import ./units { metres_text }
 
-pub fn readings(all: [Reading], tides: tide.Table, charted: Survey) -> List<Text> {
+// `times` has the time of every reading in the file.
+pub fn readings(
+  times: [Moment],
+  tides: tide.Table,
+  charted: Survey,
+  cleaned: Cleaned? = none,
+) -> List<Text> {
   (least, greatest) = charted.depth_range()
+  left_out = if cleaned is some(log) { log.count(:outside_tides) } else { charted.outside_tides }
   var lines: List<Text> = [
-    "Readings: {all.size}",
-    "Left out, outside the tide table ({period_text(tides.start(), tides.end())}): {charted.outside_tides}",
+    "Readings: {times.size}",
+    "Left out, outside the tide table ({period_text(tides.start(), tides.end())}): {left_out}",
   ]
-  lines += holes(all, tides)
+  lines += holes(times, tides)
+  if cleaned is some(log) { lines += drops(log) }
   lines.push(
     "Corrected: {charted.soundings.size}, from {metres_text(least)} to {metres_text(greatest)} m deep"
   )
@@ -28,11 +37,24 @@ pub fn readings(all: [Reading], tides: tide.Table, charted: Survey) -> List<Text
   lines
 }
 
+fn drops(cleaned: Cleaned) -> List<Text> {
+  reasons = Reason.all.filter(reason => reason is not :outside_tides)
+  ["Dropped: {reasons.sum(reason => cleaned.count(reason))} ({counts_text(cleaned, reasons)})"]
+}
+
+pub fn nothing_left(cleaned: Cleaned) -> Text {
+  "nothing to chart: {cleaned.dropped.size.with_noun("reading", "readings")}, and none is left ({counts_text(cleaned, Reason.all)})"
+}
+
+fn counts_text(cleaned: Cleaned, reasons: [Reason]) -> Text {
+  reasons.map(reason => "{reason.words} {cleaned.count(reason)}").join(", ")
+}
+
 // Returns a line for each hole that has readings in it, in time order.
-fn holes(all: [Reading], tides: tide.Table) -> List<Text> {
+fn holes(times: [Moment], tides: tide.Table) -> List<Text> {
   var counts = Map<tide.Hole, Int>()
-  for reading in all {
-    if tides.hole_around(reading.time) is some(hole) { counts.increment(hole) }
+  for taken in times {
+    if tides.hole_around(taken) is some(hole) { counts.increment(hole) }
   }
 
   counts.keys().sorted_by(hole => hole.start).map(hole => {

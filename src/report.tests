@@ -1,5 +1,6 @@
 import math { pi }
 import ./earth { Position }
+import ./survey { Reading }
 
 fn at(minutes: Int) -> Moment { Moment.epoch() + 1m * minutes }
 
@@ -19,7 +20,7 @@ fn fate(rows: [tide.Row], time: Moment) -> Fate {
   tides = tide.Table(rows)
   taken = [reading_at(time)]
   charted = Survey(taken, tides, 0) catch :all_outside_tides(_) { return :left_out }
-  is_warned = readings(taken, tides, charted).any(line => line.starts_with("Warning"))
+  is_warned = readings([time], tides, charted).any(line => line.starts_with("Warning"))
   if is_warned { :guessed } else { :trusted }
 }
 
@@ -63,5 +64,5 @@ test "the lines for the holes agree with a count by the calendar" (days: List<Da
   }
 
   wanted.push("Corrected: 1, from 0 to 0 m deep")
-  expect readings(taken, tides, Survey(taken, tides, 0)) == wanted
+  expect readings(taken.map(reading => reading.time), tides, Survey(taken, tides, 0)) == wanted
 }
