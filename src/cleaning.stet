@@ -2,6 +2,7 @@
 import ./earth { Position }
 import ./survey { Reading }
 import ./tide
+import ./track { Echo }
 import ./units { LoggedDepth }
 
 // The position or the depth is none if it isn't a number in its range.
@@ -22,16 +23,19 @@ pub data Dropped { line: Int, reason: Reason }
 pub data Rules { max_depth: Int }
 
 pub type Cleaned {
-  pub readonly kept: List<Reading> = [],
+  pub readonly kept: List<Echo> = [],
   // These are in line order.
   pub readonly dropped: List<Dropped> = [],
 }
 
 pub fn Cleaned.new(log: [RawReading], tides: tide.Table, rules: Rules) -> Cleaned {
-  drop_unusable(log, tides, rules)
+  var cleaned = drop_unusable(log, tides, rules)
+  cleaned.drop_all(stray_fixes(cleaned.kept))
+  cleaned.dropped.sort_by_int(gone => gone.line)
+  cleaned
 }
 
-pub fn Cleaned.readings(self) -> List<Reading> { @kept }
+pub fn Cleaned.readings(self) -> List<Reading> { @kept.map(echo => echo.reading) }
 
 pub fn Cleaned.count(self, reason: Reason) -> Int { @dropped.count(gone => gone.reason == reason) }
 
@@ -40,7 +44,7 @@ fn drop_unusable(log: [RawReading], tides: tide.Table, rules: Rules) -> Cleaned 
   var cleaned = Cleaned {}
   for raw in log {
     match raw.inspect(tides, rules) {
-      :usable(reading) => cleaned.kept.push(reading)
+      :usable(reading) => cleaned.kept.push(Echo { reading, at: reading.position.location() })
       :unusable(reason) => cleaned.dropped.push(Dropped { line: raw.line, reason })
     }
   }
@@ -57,4 +61,27 @@ fn RawReading.inspect(self, tides: tide.Table, rules: Rules) -> Inspection {
   depth = @depth else return :unusable(:no_bottom)
   if depth == 0 or depth > rules.max_depth { return :unusable(:no_bottom) }
   :usable(Reading { line: @line, time: @time, position, depth })
+}
+
+// Step 3.
+fn stray_fixes(echoes: [Echo]) -> List<Reason?> {
+  List.filled_by(echoes.size, index => if track.is_stray(echoes, index) {
+    some(Reason.stray_fix)
+  } else {
+    none
+  })
+}
+
+// Drops each echo that has a reason. A step finds all of its reasons first, so that its own drops
+// don't affect it.
+fn Cleaned.drop_all(edit self, reasons: [Reason?]) {
+  require reasons.size == @kept.size
+
+  for index, echo in replace(edit @kept, []) {
+    if reasons[index] is some(reason) {
+      @dropped.push(Dropped { line: echo.reading.line, reason })
+    } else {
+      @kept.push(echo)
+    }
+  }
 }

@@ -1,6 +1,7 @@
 // Positions on the WGS 84 ellipsoid, which GPS uses, and a flat map of a small part of it.
 import vectors { Vec3, vec3 }
 import ./plane { Point, max_coordinate }
+import ./space { Location }
 
 const equator_radius = 6_378_137.0  // metres
 const mean_radius = 6_371_008.8
@@ -19,6 +20,15 @@ fn Position.in_space(self) -> Vec3<F64> {
     radius * latitude.cos() * longitude.sin(),
     radius * (1.0 - eccentricity_squared) * latitude.sin(),
   )
+}
+
+pub fn Position.location(self) -> Location {
+  metres = @in_space()
+  Location { x: micrometres(metres.x), y: micrometres(metres.y), z: micrometres(metres.z) }
+}
+
+fn micrometres(metres: F64) -> Int {
+  (metres * F64(space.metre)).round().to_int() else panic("a position is on the Earth")
 }
 
 // Returns a position among the given ones that a few stray fixes can't pull away.

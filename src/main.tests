@@ -563,3 +563,48 @@ test "a limit for cleaning is from 0.1 to 11,000 metres" with scenarios {
     expect chart("--clean {option} {metres}").exit_code == exit_code
   })
 }
+
+test "a stray fix is dropped, if both its neighbours are within 10 seconds" with scenarios {
+  with_tool(() => {
+    rows: List<Text> = [
+      "10:00:00Z,-16.765,146.262,8",
+      "10:00:10Z,16.765,146.2621,2",
+      "10:00:20Z,-16.765,146.2622,8",
+      "10:00:25Z,-16.764,146.2623,30",
+      "10:00:30Z,-16.765,146.2624,8",
+      "10:00:41Z,-16.764,146.2625,9",
+      "10:00:46Z,-16.765,146.2626,8",
+    ]
+    write_log(each(rows, rows.reversed()))
+    expect tide_lines(chart("--clean"))[1..] == [
+      "Dropped: 2 (no fix 0, no bottom 0, stray fix 2, deep spike 0, shallow spike 0)",
+      "Corrected: 5, from 7 to 8 m deep",
+    ]
+  })
+}
+
+test "a stray fix may be anywhere on Earth, and has no effect on the map" with scenarios {
+  with_tool(() => {
+    (first, last) = ("10:00:00Z,0,179.9999,8", "10:00:02Z,0,-179.9999,9")
+    write_log([first, last])
+    tidy = chart().stdout
+    write_log([first, "10:00:01Z,{each("0,0.0001", "90,0", "-90,180", "0.001,180")},1", last])
+    expect chart("--clean").stdout == tidy
+  })
+}
+
+// On the equator, 50 m is 0.000449158° of longitude.
+test "a stray fix is over 50 m from two neighbours that are within 50 m" with scenarios {
+  (middle, last, strays) = each(
+    ("1.00044915", "1", 0),
+    ("1.00044917", "1", 1),
+    ("1.00044917", "1.0001", 0),
+    ("1.00044915", "0.9999", 0),
+    ("1.01", "1.00044915", 1),
+    ("1.01", "1.00044917", 0),
+  )
+  with_tool(() => {
+    write_log(["10:00:00Z,0,1,8", "10:00:01Z,0,{middle},8", "10:00:02Z,0,{last},8"])
+    expect chart("--clean").stderr.contains("stray fix {strays},")
+  })
+}

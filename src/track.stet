@@ -1,0 +1,32 @@
+// Judges a reading by its neighbours along the boat's track.
+import ./space { Location }
+import ./survey { Reading }
+
+// A reading that has a fix and a bottom.
+pub data Echo { reading: Reading, at: Location }
+
+// Returns the echoes just before and after one, if both are recent enough to judge it by.
+pub fn neighbours(echoes: [Echo], index: Int) -> (Echo, Echo)? {
+  require 0 <= index < echoes.size
+
+  (before, echo, after) = (try echoes.get(index - 1), echoes[index], try echoes.get(index + 1))
+  if are_close_in_time(before, echo) and are_close_in_time(echo, after) {
+    (before, after)
+  } else {
+    none
+  }
+}
+
+fn are_close_in_time(a: Echo, b: Echo) -> Bool {
+  a.reading.time - b.reading.time <= 10s and b.reading.time - a.reading.time <= 10s
+}
+
+pub fn is_stray(echoes: [Echo], index: Int) -> Bool {
+  require 0 <= index < echoes.size
+
+  (before, after) = neighbours(echoes, index) else return false
+  at = echoes[index].at
+  not at.is_within(50, before.at)
+    and not at.is_within(50, after.at)
+    and before.at.is_within(50, after.at)
+}
