@@ -3,7 +3,7 @@ import ./earth { Position }
 import ./survey { Reading }
 import ./tide
 import ./track { Echo }
-import ./units { LoggedDepth }
+import ./units { Draft, Height, LoggedDepth }
 
 // The position or the depth is none if it isn't a number in its range.
 pub data RawReading { line: Int, time: Moment, position: Position?, depth: LoggedDepth? }
@@ -20,17 +20,21 @@ pub table Reason | words: Str {
 pub data Dropped { line: Int, reason: Reason }
 
 // The lengths are in millimetres.
-pub data Rules { max_depth: Int }
+pub data Rules { level: Height, draft: Draft, max_depth: Int, spike: Int }
 
 pub type Cleaned {
   pub readonly kept: List<Echo> = [],
   // These are in line order.
   pub readonly dropped: List<Dropped> = [],
+  // How many of the kept readings lacked the neighbours to be judged as spikes.
+  pub readonly unchecked: Int = 0,
 }
 
 pub fn Cleaned.new(log: [RawReading], tides: tide.Table, rules: Rules) -> Cleaned {
   var cleaned = drop_unusable(log, tides, rules)
   cleaned.drop_all(stray_fixes(cleaned.kept))
+  cleaned.unchecked = count_unchecked(cleaned.kept)
+  cleaned.drop_all(spikes(cleaned.kept, rules.spike))
   cleaned.dropped.sort_by_int(gone => gone.line)
   cleaned
 }
@@ -44,7 +48,7 @@ fn drop_unusable(log: [RawReading], tides: tide.Table, rules: Rules) -> Cleaned 
   var cleaned = Cleaned {}
   for raw in log {
     match raw.inspect(tides, rules) {
-      :usable(reading) => cleaned.kept.push(Echo { reading, at: reading.position.location() })
+      :usable(echo) => cleaned.kept.push(echo)
       :unusable(reason) => cleaned.dropped.push(Dropped { line: raw.line, reason })
     }
   }
@@ -52,7 +56,7 @@ fn drop_unusable(log: [RawReading], tides: tide.Table, rules: Rules) -> Cleaned 
   cleaned
 }
 
-type Inspection = usable(Reading) | unusable(Reason)
+type Inspection = usable(Echo) | unusable(Reason)
 
 fn RawReading.inspect(self, tides: tide.Table, rules: Rules) -> Inspection {
   if not tides.covers(@time) { return :unusable(:outside_tides) }
@@ -60,7 +64,11 @@ fn RawReading.inspect(self, tides: tide.Table, rules: Rules) -> Inspection {
   if position.latitude == 0.0 and position.longitude == 0.0 { return :unusable(:no_fix) }
   depth = @depth else return :unusable(:no_bottom)
   if depth == 0 or depth > rules.max_depth { return :unusable(:no_bottom) }
-  :usable(Reading { line: @line, time: @time, position, depth })
+  :usable(Echo {
+    reading: Reading { line: @line, time: @time, position, depth },
+    at: position.location(),
+    depth: tides.correct(depth + rules.draft, @time, rules.level) else panic("the table covers it"),
+  })
 }
 
 // Step 3.
@@ -70,6 +78,22 @@ fn stray_fixes(echoes: [Echo]) -> List<Reason?> {
   } else {
     none
   })
+}
+
+// Step 4.
+fn spikes(echoes: [Echo], spike: Int) -> List<Reason?> {
+  List.filled_by(echoes.size, index => {
+    if track.is_pit(echoes, index, spike) { some(Reason.deep_spike) } else { none }
+  })
+}
+
+fn count_unchecked(echoes: [Echo]) -> Int {
+  var count = 0
+  for index in 0..echoes.size {
+    if track.neighbours(echoes, index) is none { count += 1 }
+  }
+
+  count
 }
 
 // Drops each echo that has a reason. A step finds all of its reasons first, so that its own drops

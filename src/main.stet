@@ -32,9 +32,12 @@ data Options {
   variation: Variation?,  // give magnetic bearings, for a compass that points this far east of true
   // the sounder's depth below the surface, which is added to every depth
   draft: DraftInMetres = 0.0,
-  clean: Bool,                // drop bad fixes and false echoes from a raw log
+  clean: Bool,  // drop bad fixes and false echoes from a raw log
   max_depth: LimitInMetres?,  // with --clean, a greater depth means no bottom (default: 200)
-} where clean or max_depth is none, "--max-depth needs --clean"
+  spike: LimitInMetres?,  // with --clean, a spike differs from both neighbours by more (default: 2)
+}
+  where clean or max_depth is none, "--max-depth needs --clean",
+    clean or spike is none, "--spike needs --clean"
 
 Options is cli.Cli {
   readings as "READINGS",
@@ -48,10 +51,18 @@ Options is cli.Cli {
   level as "--level METRES",
   variation as "--variation DEGREES",
   draft as "--draft METRES",
-  max_depth as "--max-depth METRES"
+  max_depth as "--max-depth METRES",
+  spike as "--spike METRES"
 }
 
-fn Options.rules(self) -> Rules { Rules { max_depth: millimetres(@max_depth else 200.0) } }
+fn Options.rules(self) -> Rules {
+  Rules {
+    level: millimetres(@level),
+    draft: millimetres(@draft),
+    max_depth: millimetres(@max_depth else 200.0),
+    spike: millimetres(@spike else 2.0),
+  }
+}
 
 table Trouble | exit_code: u8 {
   bad_input   | 1

@@ -465,9 +465,14 @@ fn write_log(rows: [Text]) {
   write_file("readings", header + rows.map(row => "2027-01-05T{row}\n").join(""))
 }
 
-// A reading every 5 seconds and 11 m, with no bottom on line 3, and spikes on lines 4 and 7.
+// It has no bottom on line 3, and spikes on lines 4 and 7.
 fn noisy_track() -> List<Text> {
-  depths = "12 0 4.2 12 12 24 12 12 14 12 6 6.5 12 12 10 12".words().list()
+  track_over("12 0 4.2 12 12 24 12 12 14 12 6 6.5 12 12 10 12")
+}
+
+// Makes a reading every 5 seconds and 11 m.
+fn track_over(metres: Str) -> List<Text> {
+  depths = metres.words().list()
   List.filled_by(depths.size, i => {
     "10:0{i / 12}:{(i % 12 * 5).zero_pad(2)}Z,-16.765,146.{2620 + i},{depths[i]}"
   })
@@ -512,6 +517,7 @@ test "cleaning drops readings with no fix or no bottom, after those outside the 
     expect tide_lines(chart("--clean")) == [
       "Left out, outside the tide table (2027-01-05T10:00:00Z to 2027-01-05T11:00:00Z): 1",
       "Dropped: 8 (no fix 3, no bottom 5, stray fix 0, deep spike 0, shallow spike 0)",
+      "Kept unchecked, for lack of neighbours: 2",
       "Corrected: 2, from 7 to 199 m deep",
     ]
     expect chart("--clean --draft 1").stderr.contains("Corrected: 2, from 8 to 200 m deep")
@@ -546,7 +552,7 @@ test "if cleaning leaves nothing, each reason is counted" with scenarios {
 }
 
 test "an option for cleaning needs --clean" with scenarios {
-  option = "--max-depth"
+  option = each("--max-depth", "--spike")
   with_tool(() => {
     write_log(noisy_track())
     result = chart("{option} 12")
@@ -556,7 +562,7 @@ test "an option for cleaning needs --clean" with scenarios {
 }
 
 test "a limit for cleaning is from 0.1 to 11,000 metres" with scenarios {
-  option = "--max-depth"
+  option = each("--max-depth", "--spike")
   (metres, exit_code) = each(("0.099", 2), ("0.1", 0), ("1.25", 0), ("11000", 0), ("11000.1", 2))
   with_tool(() => {
     write_log(["10:00:00Z,1,1,0.1"])
@@ -578,6 +584,7 @@ test "a stray fix is dropped, if both its neighbours are within 10 seconds" with
     write_log(each(rows, rows.reversed()))
     expect tide_lines(chart("--clean"))[1..] == [
       "Dropped: 2 (no fix 0, no bottom 0, stray fix 2, deep spike 0, shallow spike 0)",
+      "Kept unchecked, for lack of neighbours: 5",
       "Corrected: 5, from 7 to 8 m deep",
     ]
   })
@@ -606,5 +613,23 @@ test "a stray fix is over 50 m from two neighbours that are within 50 m" with sc
   with_tool(() => {
     write_log(["10:00:00Z,0,1,8", "10:00:01Z,0,{middle},8", "10:00:02Z,0,{last},8"])
     expect chart("--clean").stderr.contains("stray fix {strays},")
+  })
+}
+
+test "a deep spike is over the limit from both neighbours, and a step isn't repeated"
+    with scenarios {
+  (depths, options, spikes) = each(
+    ("8 10 8", "", 0),
+    ("8 10.001 8", "", 1),
+    ("8 20 18", "", 0),
+    ("8 10 8", "--spike 1.999", 1),
+    ("20 8 20 20", "", 0),
+    ("8 20 30 8", "", 1),
+    ("8 0 20 0 8", "", 1),
+    ("8 0 0 20 8", "", 0),
+  )
+  with_tool(() => {
+    write_log(track_over(depths))
+    expect chart("--clean {options}").stderr.contains("deep spike {spikes},")
   })
 }

@@ -39,7 +39,10 @@ pub fn readings(
 
 fn drops(cleaned: Cleaned) -> List<Text> {
   reasons = Reason.all.filter(reason => reason is not :outside_tides)
-  ["Dropped: {reasons.sum(reason => cleaned.count(reason))} ({counts_text(cleaned, reasons)})"]
+  [
+    "Dropped: {reasons.sum(reason => cleaned.count(reason))} ({counts_text(cleaned, reasons)})",
+    "Kept unchecked, for lack of neighbours: {cleaned.unchecked}",
+  ]
 }
 
 pub fn nothing_left(cleaned: Cleaned) -> Text {

@@ -1,9 +1,10 @@
 // Judges a reading by its neighbours along the boat's track.
 import ./space { Location }
 import ./survey { Reading }
+import ./units { Depth }
 
-// A reading that has a fix and a bottom.
-pub data Echo { reading: Reading, at: Location }
+// A reading that has a fix and a bottom. `depth` is corrected for the draft and the tide.
+pub data Echo { reading: Reading, at: Location, depth: Depth }
 
 // Returns the echoes just before and after one, if both are recent enough to judge it by.
 pub fn neighbours(echoes: [Echo], index: Int) -> (Echo, Echo)? {
@@ -29,4 +30,12 @@ pub fn is_stray(echoes: [Echo], index: Int) -> Bool {
   not at.is_within(50, before.at)
     and not at.is_within(50, after.at)
     and before.at.is_within(50, after.at)
+}
+
+// Whether the echo is over `spike` millimetres deeper than both its neighbours.
+pub fn is_pit(echoes: [Echo], index: Int, spike: Int) -> Bool {
+  require 0 <= index < echoes.size
+
+  (before, after) = neighbours(echoes, index) else return false
+  echoes[index].depth - max(before.depth, after.depth) > spike
 }
