@@ -20,6 +20,8 @@ pub data Settings {
   level: Height,
   interval: Interval,
   variation: Variation?,
+  // Whether cleaning dropped a shallow spike.
+  are_shoals_removed: Bool,
 }
 
 // The shallows reach to the first contour that's at least 5 m deep.
@@ -142,6 +144,7 @@ fn share_slate(
     title: settings.title,
     level: settings.level,
     is_tide_guessed: charted.is_tide_guessed(),
+    are_shoals_removed: settings.are_shoals_removed,
     interval: settings.interval,
     shallows: settings.shallows(),
     max_gap: bed.max_gap * 10,

@@ -4,6 +4,7 @@ import ./survey { Reading }
 import ./tide
 import ./track { Echo }
 import ./units { Draft, Height, LoggedDepth }
+import ./witnesses { Witnesses }
 
 // The position or the depth is none if it isn't a number in its range.
 pub data RawReading { line: Int, time: Moment, position: Position?, depth: LoggedDepth? }
@@ -26,6 +27,8 @@ pub type Cleaned {
   pub readonly kept: List<Echo> = [],
   // These are in line order.
   pub readonly dropped: List<Dropped> = [],
+  // The shallow spikes among those, any of which might be real.
+  pub readonly shoals: List<Echo> = [],
   // How many of the kept readings lacked the neighbours to be judged as spikes.
   pub readonly unchecked: Int = 0,
 }
@@ -82,9 +85,17 @@ fn stray_fixes(echoes: [Echo]) -> List<Reason?> {
 
 // Step 4.
 fn spikes(echoes: [Echo], spike: Int) -> List<Reason?> {
-  List.filled_by(echoes.size, index => {
-    if track.is_pit(echoes, index, spike) { some(Reason.deep_spike) } else { none }
-  })
+  others = Witnesses(echoes)
+  List.filled_by(echoes.size, index => spike_at(index, others, spike))
+}
+
+fn spike_at(index: Int, others: Witnesses, spike: Int) -> Reason? {
+  if track.is_pit(others.echoes, index, spike) { return :deep_spike }
+  if track.is_peak(others.echoes, index, spike) and not others.bear_out(index) {
+    return :shallow_spike
+  }
+
+  none
 }
 
 fn count_unchecked(echoes: [Echo]) -> Int {
@@ -104,6 +115,7 @@ fn Cleaned.drop_all(edit self, reasons: [Reason?]) {
   for index, echo in replace(edit @kept, []) {
     if reasons[index] is some(reason) {
       @dropped.push(Dropped { line: echo.reading.line, reason })
+      if reason is :shallow_spike { @shoals.push(echo) }
     } else {
       @kept.push(echo)
     }

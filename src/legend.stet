@@ -38,6 +38,7 @@ pub data Key {
   title: Text,
   level: Int,
   is_tide_guessed: Bool,
+  are_shoals_removed: Bool,
   interval: Int,
   shallows: Int,
   max_gap: Int,
@@ -51,6 +52,7 @@ pub fn Key.entries(self) -> List<Entry> {
   tide = if @level == 0 { "below datum" } else { "at a {metres_text(@level)} m tide" }
   var depths = wrap("Metres {tide}", note_width)
   if @is_tide_guessed { depths.push("Tide partly guessed") }
+  if @are_shoals_removed { depths.push("Lone shoals removed") }
   depths.push("Contours every {metres_text(@interval)} m")
   [
     :title(wrap(@title, title_width)),

@@ -3,7 +3,7 @@ import cli
 import io
 import system
 import ./chart { Chart, Settings }
-import ./cleaning { Cleaned, RawReading, Rules }
+import ./cleaning { Cleaned, Dropped, RawReading, Rules }
 import ./input
 import ./paper { Slate }
 import ./report
@@ -105,7 +105,7 @@ fn load_log(options: Options) -> SounderLog {
 }
 
 // The soundings to chart, and the report's lines on what became of the readings.
-data Corrected { charted: Survey, summary: List<Text> }
+data Corrected { charted: Survey, summary: List<Text>, dropped: List<Dropped> = [] }
 
 // Takes the log, so that its memory is free again before the triangles are made.
 fn correct(take log: SounderLog, tides: tide.Table, options: Options) -> Corrected {
@@ -119,7 +119,7 @@ fn correct(take log: SounderLog, tides: tide.Table, options: Options) -> Correct
       cleaned = clean(readings, tides, options)
       charted = survey_of(cleaned.readings(), tides, options)
       summary = report.readings(readings.map(reading => reading.time), tides, charted, cleaned)
-      Corrected { charted, summary }
+      Corrected { charted, summary, dropped: cleaned.dropped }
     }
   }
 }
@@ -145,7 +145,7 @@ fn run(options: Options) {
   planned = if options.sites is some(file) { load(file, input.dive_sites) } else { List<Site>() }
   refuse_to_overwrite(options)
 
-  Corrected { charted, summary } = correct(log, tides, options)
+  Corrected { charted, summary, dropped } = correct(log, tides, options)
   bed = Seabed(charted.soundings, options.max_gap.units)
   settings = Settings {
     title: input.one_line(options.title),
@@ -153,6 +153,7 @@ fn run(options: Options) {
     level: millimetres(options.level),
     interval: options.interval.units * 100,
     variation: options.variation,
+    are_shoals_removed: dropped.any(gone => gone.reason is :shallow_spike),
   }
 
   drawn = Chart(charted, bed, planned, settings) catch e {

@@ -633,3 +633,71 @@ test "a deep spike is over the limit from both neighbours, and a step isn't repe
     expect chart("--clean {options}").stderr.contains("deep spike {spikes},")
   })
 }
+
+test "a lone shoal is dropped and reported, and one of two readings stays" with scenarios {
+  with_tool(() => {
+    write_log(noisy_track())
+    expect tide_lines(chart("--clean"))[1..] == [
+      "Dropped: 3 (no fix 0, no bottom 1, stray fix 0, deep spike 1, shallow spike 1)",
+      "Kept unchecked, for lack of neighbours: 2",
+      "Shallowest spike dropped: 3.2 m, on line 4",
+      "Corrected: 13, from 5 to 13 m deep",
+    ]
+  })
+}
+
+test "the shallowest spike is given at its corrected depth, and a tie goes to the first"
+    with scenarios {
+  with_tool(() => {
+    write_log(track_over("9 5 9 9 0.5 9 9 0.5 9"))
+    expect chart("--clean --draft 0.25 --level -1").stderr.contains("dropped: -1.25 m, on line 6\n")
+  })
+}
+
+test "a later pass bears out a shoal, by its depth after the tide" with scenarios {
+  with_tool(() => {
+    later: List<Text> = ["12:00:00Z,-16.76503,146.2621,7", "12:01:00Z,-16.76503,146.2624,6.001"]
+    write_log(track_over("12 4 12 12 3 12") + later)
+    rows = ["10:00Z,0", "10:10Z,0", "12:00Z,2", "12:10Z,2"]
+    write_file("tides", "time,height\n" + rows.map(row => "2027-01-05T{row}\n").join(""))
+    expect tide_lines(chart("--clean"))[1..] == [
+      "Dropped: 1 (no fix 0, no bottom 0, stray fix 0, deep spike 0, shallow spike 1)",
+      "Kept unchecked, for lack of neighbours: 4",
+      "Shallowest spike dropped: 3 m, on line 6",
+      "Corrected: 7, from 4 to 12 m deep",
+    ]
+  })
+}
+
+test "the slate says that lone shoals were removed exactly when one was" with scenarios {
+  (depths, is_removed) =
+    each(("9 6.999 9", true), ("9 7 9", false), ("9 20 9", false), ("9 0 9", false))
+  with_tool(() => {
+    write_log(track_over(depths))
+    result = chart("--clean")
+    expect result.stdout.contains(">Lone shoals removed<") == is_removed
+    expect result.stderr.contains("Shallowest spike") == is_removed
+  })
+}
+
+test "on any slate, the removal is noted just above the contour interval" with scenarios {
+  with_tool(() => {
+    write_log(noisy_track())
+    write_file("tides", "{tides}\n2027-01-05T12:00:00Z,0.5")
+    drawn = chart("--clean --slate {each("200x150", "100x150", "300x70")}").stdout
+    paragraph =
+      drawn.lines().first_where(line => line.contains("Lone")) else panic("it has the note")
+    expect paragraph.split_text("</text>").filter_map(text => text.cut('>').1)
+      == ["Metres below datum", "Tide partly guessed", "Lone shoals removed", "Contours every 2 m"]
+  })
+}
+
+test "a dropped reading doesn't make the tide a guess" with scenarios {
+  with_tool(() => {
+    write_log(["00:00:00Z,0,1,9", "00:00:01Z,0,1.0001,{each(0, 3, 30)}", "00:00:00Z,0,1.0002,9"])
+    write_file("tides", "{tides}\n2027-01-05T12:00:00Z,0.5")
+    expect chart().stderr.contains("guess")
+    expect not chart("--clean").stderr.contains("guess")
+      and not chart("--clean").stdout.contains("guess")
+  })
+}

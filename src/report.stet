@@ -39,10 +39,17 @@ pub fn readings(
 
 fn drops(cleaned: Cleaned) -> List<Text> {
   reasons = Reason.all.filter(reason => reason is not :outside_tides)
-  [
+  var lines: List<Text> = [
     "Dropped: {reasons.sum(reason => cleaned.count(reason))} ({counts_text(cleaned, reasons)})",
     "Kept unchecked, for lack of neighbours: {cleaned.unchecked}",
   ]
+  if cleaned.shoals.min_by(shoal => shoal.depth) is some(least) {
+    lines.push(
+      "Shallowest spike dropped: {metres_text(least.depth)} m, on line {least.reading.line}"
+    )
+  }
+
+  lines
 }
 
 pub fn nothing_left(cleaned: Cleaned) -> Text {

@@ -39,3 +39,11 @@ pub fn is_pit(echoes: [Echo], index: Int, spike: Int) -> Bool {
   (before, after) = neighbours(echoes, index) else return false
   echoes[index].depth - max(before.depth, after.depth) > spike
 }
+
+// Whether the echo is over `spike` millimetres shallower than both its neighbours.
+pub fn is_peak(echoes: [Echo], index: Int, spike: Int) -> Bool {
+  require 0 <= index < echoes.size
+
+  (before, after) = neighbours(echoes, index) else return false
+  min(before.depth, after.depth) - echoes[index].depth > spike
+}
