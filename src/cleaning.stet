@@ -20,8 +20,10 @@ pub table Reason | words: Str {
 
 pub data Dropped { line: Int, reason: Reason }
 
-// The lengths are in millimetres.
-pub data Rules { level: Height, draft: Draft, max_depth: Int, spike: Int }
+// The lengths are in millimetres. `keep` has the lines that steps 3 and 4 may not drop.
+pub data Rules { level: Height, draft: Draft, max_depth: Int, spike: Int, keep: Set<Int> }
+
+pub data NothingToKeep { line: Int }
 
 pub type Cleaned {
   pub readonly kept: List<Echo> = [],
@@ -35,9 +37,10 @@ pub type Cleaned {
 
 pub fn Cleaned.new(log: [RawReading], tides: tide.Table, rules: Rules) -> Cleaned {
   var cleaned = drop_unusable(log, tides, rules)
-  cleaned.drop_all(stray_fixes(cleaned.kept))
+  check_keep(rules.keep, cleaned.kept)
+  cleaned.drop_all(stray_fixes(cleaned.kept), rules.keep)
   cleaned.unchecked = count_unchecked(cleaned.kept)
-  cleaned.drop_all(spikes(cleaned.kept, rules.spike))
+  cleaned.drop_all(spikes(cleaned.kept, rules.spike), rules.keep)
   cleaned.dropped.sort_by_int(gone => gone.line)
   cleaned
 }
@@ -74,6 +77,17 @@ fn RawReading.inspect(self, tides: tide.Table, rules: Rules) -> Inspection {
   })
 }
 
+fn check_keep(keep: Set<Int>, echoes: [Echo]) {
+  var found = Set<Int>()
+  for echo in echoes {
+    if keep.has(echo.reading.line) { found.add(echo.reading.line) }
+  }
+
+  for line in keep {
+    if not found.has(line) { fail NothingToKeep { line } }
+  }
+}
+
 // Step 3.
 fn stray_fixes(echoes: [Echo]) -> List<Reason?> {
   List.filled_by(echoes.size, index => if track.is_stray(echoes, index) {
@@ -107,13 +121,13 @@ fn count_unchecked(echoes: [Echo]) -> Int {
   count
 }
 
-// Drops each echo that has a reason. A step finds all of its reasons first, so that its own drops
-// don't affect it.
-fn Cleaned.drop_all(edit self, reasons: [Reason?]) {
+// Drops each echo that has a reason and isn't in `keep`. A step finds all of its reasons first, so
+// that its own drops don't affect it.
+fn Cleaned.drop_all(edit self, reasons: [Reason?], keep: Set<Int>) {
   require reasons.size == @kept.size
 
   for index, echo in replace(edit @kept, []) {
-    if reasons[index] is some(reason) {
+    if reasons[index] is some(reason) and not keep.has(echo.reading.line) {
       @dropped.push(Dropped { line: echo.reading.line, reason })
       if reason is :shallow_spike { @shoals.push(echo) }
     } else {

@@ -18,6 +18,22 @@ type GapInMetres = Decimal(2) where 0.01 <= it <= 200_000, "must be from 0.01 to
 type IntervalInMetres = Decimal(1) where 0.1 <= it <= 11_000, "must be from 0.1 to 11,000 metres"
 type LimitInMetres = F64 where 0.1 <= it <= 11_000.0, "must be from 0.1 to 11,000 metres"
 
+data Lines { numbers: List<Int> }
+
+Lines is Shown {
+  fn text(self) -> Text { @numbers.map(number => "{number}").join(",") }
+}
+
+Lines is FromText {
+  misfit = "must be line numbers, such as 17,204"
+
+  fn read(text: Str) -> Lines? {
+    var numbers = List<Int>()
+    for number in text.split(',') { numbers.push(try number.trim().to_int()) }
+    Lines { numbers }
+  }
+}
+
 // Draws a contoured chart for a diver's slate from a boat's depth readings.
 data Options {
   readings: cli.File,  // CSV with time, latitude, longitude and depth
@@ -35,9 +51,11 @@ data Options {
   clean: Bool,  // drop bad fixes and false echoes from a raw log
   max_depth: LimitInMetres?,  // with --clean, a greater depth means no bottom (default: 200)
   spike: LimitInMetres?,  // with --clean, a spike differs from both neighbours by more (default: 2)
+  keep: List<Lines>,  // with --clean, never drop these lines as stray fixes or spikes
 }
   where clean or max_depth is none, "--max-depth needs --clean",
-    clean or spike is none, "--spike needs --clean"
+    clean or spike is none, "--spike needs --clean",
+    clean or keep.is_empty(), "--keep needs --clean"
 
 Options is cli.Cli {
   readings as "READINGS",
@@ -52,7 +70,8 @@ Options is cli.Cli {
   variation as "--variation DEGREES",
   draft as "--draft METRES",
   max_depth as "--max-depth METRES",
-  spike as "--spike METRES"
+  spike as "--spike METRES",
+  keep as "--keep LINES"
 }
 
 fn Options.rules(self) -> Rules {
@@ -61,6 +80,7 @@ fn Options.rules(self) -> Rules {
     draft: millimetres(@draft),
     max_depth: millimetres(@max_depth else 200.0),
     spike: millimetres(@spike else 2.0),
+    keep: Set.of(@keep.flat_map(lines => lines.numbers)),
   }
 }
 
@@ -125,7 +145,11 @@ fn correct(take log: SounderLog, tides: tide.Table, options: Options) -> Correct
 }
 
 fn clean(log: [RawReading], tides: tide.Table, options: Options) -> Cleaned {
-  cleaned = Cleaned(log, tides, options.rules())
+  cleaned = Cleaned(log, tides, options.rules()) catch e {
+    message = "--keep: line {e.line} has no reading inside the tide table with a fix and a bottom"
+    fail Failure { trouble: :bad_option, message }
+  }
+
   if cleaned.kept.is_empty() {
     fail bad_input(options.readings, report.nothing_left(cleaned))
   }

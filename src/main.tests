@@ -552,7 +552,7 @@ test "if cleaning leaves nothing, each reason is counted" with scenarios {
 }
 
 test "an option for cleaning needs --clean" with scenarios {
-  option = each("--max-depth", "--spike")
+  option = each("--max-depth", "--spike", "--keep")
   with_tool(() => {
     write_log(noisy_track())
     result = chart("{option} 12")
@@ -699,5 +699,45 @@ test "a dropped reading doesn't make the tide a guess" with scenarios {
     expect chart().stderr.contains("guess")
     expect not chart("--clean").stderr.contains("guess")
       and not chart("--clean").stdout.contains("guess")
+  })
+}
+
+test "a spike that's kept is charted, and the limits and the draft apply to the rest"
+    with scenarios {
+  with_tool(() => {
+    write_log(noisy_track())
+    keep = each("--keep 4,12", "--keep 4 --keep 12", "--keep '12, 4, 4'")
+    expect tide_lines(chart("--clean {keep} --spike 1.5 --max-depth 14 --draft 0.4"))[1..] == [
+      "Dropped: 4 (no fix 0, no bottom 2, stray fix 0, deep spike 1, shallow spike 1)",
+      "Kept unchecked, for lack of neighbours: 2",
+      "Shallowest spike dropped: 9.4 m, on line 16",
+      "Corrected: 12, from 3.6 to 11.4 m deep",
+    ]
+  })
+}
+
+test "a line that's kept passes both steps, and is refused if it's off the map" with scenarios {
+  with_tool(() => {
+    write_log(["10:00:00Z,0,1,8", "10:00:01Z,0,{each("1.001", "2")},2", "10:00:02Z,0,1,8"])
+    kept = chart("--clean --keep 3")
+    expect (kept.exit_code, kept.stdout) == (chart().exit_code, chart().stdout)
+  })
+}
+
+test "a line to keep needs a reading that reaches step 3" with scenarios {
+  line = each(0, 1, 3, 18, 19)
+  with_tool(() => {
+    write_log(noisy_track() + ["11:00:01Z,-16.765,146.262,8"])
+    expect chart("--clean --keep 4,{line}") == refusal(
+      2,
+      "--keep: line {line} has no reading inside the tide table with a fix and a bottom",
+    )
+  })
+}
+
+test "--keep takes only line numbers" with scenarios {
+  with_tool(() => {
+    result = chart("--clean --keep {each("''", "4,", "4-6", "x")}")
+    expect result.exit_code == 2 and result.stderr.contains("--keep")
   })
 }
