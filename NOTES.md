@@ -53,4 +53,4 @@ None.
 - Lines are counted from the top of the file, with the header and empty rows. A row of several lines goes by its first.
 - A wrong `--keep` is reported ahead of `nothing to chart`.
 - `Lone shoals removed` takes a row of the legend like any other, and is never dropped to make room.
-- The `--dropped` list is saved just before the chart, so a run that has no chart to write leaves the old list too.
+- The `--dropped` list is saved just before the chart, so a run that has no chart to write leaves the old list too. If the chart is printed, the list may not go to standard output.

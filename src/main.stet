@@ -52,10 +52,12 @@ data Options {
   max_depth: LimitInMetres?,  // with --clean, a greater depth means no bottom (default: 200)
   spike: LimitInMetres?,  // with --clean, a spike differs from both neighbours by more (default: 2)
   keep: List<Lines>,  // with --clean, never drop these lines as stray fixes or spikes
+  dropped: cli.File?,  // with --clean, save a CSV of the lines that were dropped, and why
 }
   where clean or max_depth is none, "--max-depth needs --clean",
     clean or spike is none, "--spike needs --clean",
-    clean or keep.is_empty(), "--keep needs --clean"
+    clean or keep.is_empty(), "--keep needs --clean",
+    clean or dropped is none, "--dropped needs --clean"
 
 Options is cli.Cli {
   readings as "READINGS",
@@ -71,7 +73,8 @@ Options is cli.Cli {
   draft as "--draft METRES",
   max_depth as "--max-depth METRES",
   spike as "--spike METRES",
-  keep as "--keep LINES"
+  keep as "--keep LINES",
+  dropped as "--dropped FILE"
 }
 
 fn Options.rules(self) -> Rules {
@@ -104,7 +107,29 @@ fn bad_input(file: cli.File, reason: Str) -> Failure {
 }
 
 fn refuse_to_overwrite(options: Options) {
-  out = options.out else return
+  if options.out is some(out) { refuse_an_input("--out", out, options) }
+  list = options.dropped else return
+  refuse_an_input("--dropped", list, options)
+  refuse_the_chart(list, options)
+}
+
+fn refuse_the_chart(list: cli.File, options: Options) {
+  is_chart = is_same_place(list.path(), options.out?.path() else "/dev/stdout") catch e {
+    fail Failure { trouble: :unwritable, message: "{e}" }
+  }
+
+  if is_chart {
+    fail Failure { trouble: :bad_option, message: "--dropped would overwrite the chart" }
+  }
+}
+
+// Whether two paths lead to one file, which needn't exist yet.
+fn is_same_place(first: Path, second: Path) -> Bool {
+  if io.exists(first) or io.exists(second) { return io.is_same_file(first, second) }
+  io.is_within(first, second) and io.is_within(second, first)
+}
+
+fn refuse_an_input(option: Str, out: cli.File, options: Options) {
   for named in [some(options.readings), some(options.tides), options.sites] {
     file = named else continue
     is_input = io.is_same_file(out.path(), file.path()) catch e {
@@ -112,7 +137,7 @@ fn refuse_to_overwrite(options: Options) {
     }
 
     if is_input {
-      fail Failure { trouble: :bad_option, message: "--out would overwrite {file}" }
+      fail Failure { trouble: :bad_option, message: "{option} would overwrite {file}" }
     }
   }
 }
@@ -185,6 +210,17 @@ fn run(options: Options) {
   }
 
   picture = svg.draw(drawn)
+
+  // The list comes first, so that the old chart stays if it can't be written.
+  if options.dropped is some(list) {
+    io.save_or_print(list.path(), add => add(report.dropped_csv(dropped))) catch e {
+      fail Failure { trouble: :unwritable, message: "couldn't write the dropped lines: {e}" }
+    }
+
+    // A link between the two names may have led nowhere until now.
+    refuse_the_chart(list, options)
+  }
+
   io.save_or_print(options.out?.path(), add => add(picture)) catch e {
     fail Failure { trouble: :unwritable, message: "couldn't write the chart: {e}" }
   }

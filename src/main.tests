@@ -741,3 +741,52 @@ test "--keep takes only line numbers" with scenarios {
     expect result.exit_code == 2 and result.stderr.contains("--keep")
   })
 }
+
+test "--dropped lists each reading that went, in line order" with scenarios {
+  with_tool(() => {
+    write_log(
+      noisy_track()
+        + ["10:01:16Z,1,1,12", "09:00:00Z,,,", "10:01:17Z,0,0,12", "10:01:20Z,-16.765,146.2636,12"]
+    )
+    expect chart("--clean --dropped list") == chart("--clean")
+    expect read_file("list") == """
+      line,reason
+      3,no bottom
+      4,shallow spike
+      7,deep spike
+      18,stray fix
+      19,outside tide table
+      20,no fix
+
+      """
+    write_log(track_over("8 8"))
+    expect chart("--clean --dropped list").exit_code == 0 and read_file("list") == "line,reason\n"
+  })
+}
+
+test "the list never replaces an input, or the chart, even a new one" with scenarios {
+  with_tool(() => {
+    name = each("readings", "tides", "sites")
+    expect chart("--sites sites --clean --dropped ./{name}")
+      == refusal(2, "--dropped would overwrite {name}")
+    expect chart("--clean -o new --dropped ./new")
+      == refusal(2, "--dropped would overwrite the chart")
+    expect read_file("new") is none
+  })
+}
+
+test "if the list can't be written, neither is the chart" with scenarios {
+  with_tool(() => {
+    write_file("chart.svg", "old")
+    result = chart("--clean --dropped nowhere/list {each("", "-o chart.svg")}")
+    expect result.exit_code == 3 and result.stdout == "" and read_file("chart.svg") == "old"
+  })
+}
+
+test "a run that has no chart to write leaves the old list" with scenarios {
+  with_tool(() => {
+    write_file("list", "old")
+    expect chart("--clean --dropped list --slate 70x70").exit_code == 1
+    expect read_file("list") == "old"
+  })
+}

@@ -1,7 +1,7 @@
 // Tells the team what became of their readings.
 import time { Timestamp }
 import ./chart { Chart }
-import ./cleaning { Cleaned, Reason }
+import ./cleaning { Cleaned, Dropped, Reason }
 import ./marks
 import ./seabed { Seabed }
 import ./sites { Site }
@@ -54,6 +54,12 @@ fn drops(cleaned: Cleaned) -> List<Text> {
 
 pub fn nothing_left(cleaned: Cleaned) -> Text {
   "nothing to chart: {cleaned.dropped.size.with_noun("reading", "readings")}, and none is left ({counts_text(cleaned, Reason.all)})"
+}
+
+pub fn dropped_csv(dropped: [Dropped]) -> Text {
+  var rows = "line,reason\n"
+  for gone in dropped { rows.add("{gone.line},{gone.reason.words}\n") }
+  rows
 }
 
 fn counts_text(cleaned: Cleaned, reasons: [Reason]) -> Text {

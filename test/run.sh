@@ -28,3 +28,15 @@ expect_text err 'no such file or folder'
 
 expect_exit 0 "$PROGRAM" --help
 expect_text out usage
+
+# The list of dropped lines can't share the chart's file, under any name.
+clean() { "$PROGRAM" readings.csv --tides tides.csv --clean "$@"; }
+expect_exit 2 clean --dropped /dev/stdout
+expect_exit 2 clean --dropped out
+ln -s chart.svg link
+expect_exit 2 clean -o chart.svg --dropped link
+expect_text err 'would overwrite the chart'
+expect_exit 0 clean -o chart.svg --dropped /dev/stdout
+expect_text out 'line,reason'
+expect_exit 2 clean -o chart.svg --dropped link
+expect_text chart.svg '</svg>'
