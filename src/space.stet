@@ -10,7 +10,14 @@ type Coordinate = Int where -max_coordinate <= it <= max_coordinate
 // Micrometres from the centre of the Earth.
 pub data Location { x: Coordinate, y: Coordinate, z: Coordinate }
 
+pub spec fn are_within(metres: Int, a: Location, b: Location) -> Bool {
+  (b.x - a.x) * (b.x - a.x) + (b.y - a.y) * (b.y - a.y) + (b.z - a.z) * (b.z - a.z)
+    <= (metres * 1_000_000) * (metres * 1_000_000)
+}
+
 pub fn Location.is_within(self, metres: u8, other: Location) -> Bool {
+  claim result == are_within(metres, self, other)
+
   (x, y, z) = (i128(other.x - @x), i128(other.y - @y), i128(other.z - @z))
   limit = i128(metres) * metre
   x * x + y * y + z * z <= limit * limit

@@ -3,8 +3,17 @@
 // A boat at anchor puts a great many echoes in one place, and searching them all for each spike
 // would take n squared steps. But the shallowest echo in a small cube bears out all the others
 // there, so only one echo in each small cube ever needs a search.
-import ./space { Location, metre }
+import ./space { Location, are_within, metre }
 import ./track { Echo }
+
+pub spec fn bears_out(witness: Echo, shoal: Echo) -> Bool {
+  are_within(5, witness.at, shoal.at) and witness.depth - shoal.depth <= 1000
+}
+
+pub spec fn is_borne_out(echoes: [Echo], index: Int) -> Bool {
+  0 <= index < echoes.size
+    and any other in 0..echoes.size { other != index and bears_out(echoes[other], echoes[index]) }
+}
 
 const reach = 5 * metre
 
@@ -25,6 +34,18 @@ fn large_cube(at: Location) -> Cube {
 }
 
 fn large_cubes_around(at: Location) -> [Cube; 8] {
+  claim every other: Location {
+    if are_within(5, other, at) { result.has(large_cube(other)) }
+  }
+
+  prove every other: Location {
+    if are_within(5, other, at) {
+      (other.x - at.x).abs() <= reach
+        and (other.y - at.y).abs() <= reach
+        and (other.z - at.z).abs() <= reach
+    }
+  }
+
   x = (at.x - reach).floor_div(large_side)
   y = (at.y - reach).floor_div(large_side)
   z = (at.z - reach).floor_div(large_side)
@@ -46,6 +67,9 @@ pub type Witnesses {
   shallowest_by_small_cube: Map<Cube, Size>,
   all_by_large_cube: Map<Cube, List<Size>>,
 }
+  claim every index, echo in @echoes {
+    @all_by_large_cube.get(large_cube(echo.at)) is some(indexes) and indexes.has(index)
+  }
 
 pub fn Witnesses.new(echoes: [Echo]) -> Witnesses {
   var shallowest_by_small_cube = Map<Cube, Size>(), all_by_large_cube = Map<Cube, List<Size>>()
@@ -60,6 +84,7 @@ pub fn Witnesses.new(echoes: [Echo]) -> Witnesses {
 
 pub fn Witnesses.bear_out(self, suspect: Int) -> Bool {
   require 0 <= suspect < @echoes.size
+  claim result == is_borne_out(@echoes, suspect)
 
   at = @echoes[suspect].at
   if @is_witness(@shallowest_by_small_cube[small_cube(at)], suspect) { return true }
