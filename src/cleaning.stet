@@ -35,7 +35,29 @@ pub type Cleaned {
   pub readonly unchecked: Int = 0,
 }
 
+// Returns how many times a line is kept or dropped.
+spec fn Cleaned.mentions(self, line: Int) -> Int {
+  @kept.count(echo => echo.reading.line == line) + @dropped.count(gone => gone.line == line)
+}
+
 pub fn Cleaned.new(log: [RawReading], tides: tide.Table, rules: Rules) -> Cleaned {
+  // Every reading is either kept or dropped, just once, and none is made up.
+  claim if succeeds {
+    every line: Int { result.mentions(line) == log.count(raw => raw.line == line) }
+  }
+
+  claim if succeeds {
+    every i in 1..result.dropped.size { result.dropped[i - 1].line <= result.dropped[i].line }
+  }
+
+  claim if succeeds {
+    every line in rules.keep {
+      any echo in result.kept { echo.reading.line == line }
+    }
+  }
+
+  claim if rules.keep.is_empty() { succeeds }
+
   var cleaned = drop_unusable(log, tides, rules)
   check_keep(rules.keep, cleaned.kept)
   cleaned.drop_all(stray_fixes(cleaned.kept), rules.keep)
@@ -51,8 +73,14 @@ pub fn Cleaned.count(self, reason: Reason) -> Int { @dropped.count(gone => gone.
 
 // Steps 1 and 2, which judge each reading by itself.
 fn drop_unusable(log: [RawReading], tides: tide.Table, rules: Rules) -> Cleaned {
+  claim every line: Int { result.mentions(line) == log.count(raw => raw.line == line) }
+
   var cleaned = Cleaned {}
-  for raw in log {
+  for done, raw in log {
+    invariant every line: Int {
+      cleaned.mentions(line) == log[..done].count(other => other.line == line)
+    }
+
     match raw.inspect(tides, rules) {
       :usable(echo) => cleaned.kept.push(echo)
       :unusable(reason) => cleaned.dropped.push(Dropped { line: raw.line, reason })
@@ -78,11 +106,11 @@ fn RawReading.inspect(self, tides: tide.Table, rules: Rules) -> Inspection {
 }
 
 fn check_keep(keep: Set<Int>, echoes: [Echo]) {
-  var found = Set<Int>()
-  for echo in echoes {
-    if keep.has(echo.reading.line) { found.add(echo.reading.line) }
+  claim succeeds == every line in keep {
+    any echo in echoes { echo.reading.line == line }
   }
 
+  found = Set.of(echoes.map(echo => echo.reading.line).filter(line => keep.has(line)))
   for line in keep {
     if not found.has(line) { fail NothingToKeep { line } }
   }
@@ -90,10 +118,8 @@ fn check_keep(keep: Set<Int>, echoes: [Echo]) {
 
 // Step 3.
 fn stray_fixes(echoes: [Echo]) -> List<Reason?> {
-  List.filled_by(echoes.size, index => if track.is_stray(echoes, index) {
-    some(Reason.stray_fix)
-  } else {
-    none
+  List.filled_by(echoes.size, index => {
+    if track.is_stray(echoes, index) { some(Reason.stray_fix) } else { none }
   })
 }
 
@@ -125,8 +151,21 @@ fn count_unchecked(echoes: [Echo]) -> Int {
 // that its own drops don't affect it.
 fn Cleaned.drop_all(edit self, reasons: [Reason?], keep: Set<Int>) {
   require reasons.size == @kept.size
+  claim every line: Int { @mentions(line) == (old self).mentions(line) }
+  claim every echo in old @kept {
+    if keep.has(echo.reading.line) {
+      any left in @kept { left.reading.line == echo.reading.line }
+    }
+  }
 
-  for index, echo in replace(edit @kept, []) {
+  judged = replace(edit @kept, [])
+  for index, echo in judged {
+    invariant every line: Int {
+      @mentions(line)
+        == judged[..index].count(other => other.reading.line == line)
+          + (old @dropped).count(gone => gone.line == line)
+    }
+
     if reasons[index] is some(reason) and not keep.has(echo.reading.line) {
       @dropped.push(Dropped { line: echo.reading.line, reason })
       if reason is :shallow_spike { @shoals.push(echo) }
