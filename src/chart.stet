@@ -93,6 +93,11 @@ pub fn Chart.new(charted: Survey, bed: Seabed, planned: [Site], settings: Settin
     any placed in result.legend { legend.warns_of_guess(placed.entry) }
   }
 
+  // If a shallow spike was dropped, the legend says so.
+  claim if succeeds and settings.are_shoals_removed {
+    any placed in result.legend { legend.warns_of_shoals(placed.entry) }
+  }
+
   site_points = planned.map(site => {
     charted.map.point(site.position) else fail ChartError.site_too_far(site.line)
   })
@@ -138,6 +143,10 @@ fn share_slate(
   claim if succeeds { settings.slate.holds(result.0.map) }
   claim if succeeds and charted.guessed_tides > 0 {
     any placed in result.0.legend { legend.warns_of_guess(placed.entry) }
+  }
+
+  claim if succeeds and settings.are_shoals_removed {
+    any placed in result.0.legend { legend.warns_of_shoals(placed.entry) }
   }
 
   key = Key {

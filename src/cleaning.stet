@@ -1,10 +1,11 @@
 // Drops the readings of a raw log that can't be trusted, and records why each one went.
 import ./earth { Position }
+import ./space { are_within }
 import ./survey { Reading }
 import ./tide
-import ./track { Echo }
+import ./track { Echo, has_neighbours }
 import ./units { Draft, Height, LoggedDepth }
-import ./witnesses { Witnesses }
+import ./witnesses { Witnesses, bears_out, is_borne_out }
 
 // The position or the depth is none if it isn't a number in its range.
 pub data RawReading { line: Int, time: Moment, position: Position?, depth: LoggedDepth? }
@@ -34,6 +35,11 @@ pub type Cleaned {
   // How many of the kept readings lacked the neighbours to be judged as spikes.
   pub readonly unchecked: Int = 0,
 }
+  claim every gone in @dropped {
+    if gone.reason is :shallow_spike {
+      any shoal in @shoals { shoal.reading.line == gone.line }
+    }
+  }
 
 // Returns how many times a line is kept or dropped.
 spec fn Cleaned.mentions(self, line: Int) -> Int {
@@ -58,9 +64,17 @@ pub fn Cleaned.new(log: [RawReading], tides: tide.Table, rules: Rules) -> Cleane
 
   claim if rules.keep.is_empty() { succeeds }
 
+  // No shallow spike is dropped from water that a kept reading bears out.
+  claim if succeeds {
+    every shoal in result.shoals {
+      every echo in result.kept { not bears_out(echo, shoal) }
+    }
+  }
+
   var cleaned = drop_unusable(log, tides, rules)
   check_keep(rules.keep, cleaned.kept)
   cleaned.drop_all(stray_fixes(cleaned.kept), rules.keep)
+  prove cleaned.shoals.first() is none
   cleaned.unchecked = count_unchecked(cleaned.kept)
   cleaned.drop_all(spikes(cleaned.kept, rules.spike), rules.keep)
   cleaned.dropped.sort_by_int(gone => gone.line)
@@ -74,6 +88,7 @@ pub fn Cleaned.count(self, reason: Reason) -> Int { @dropped.count(gone => gone.
 // Steps 1 and 2, which judge each reading by itself.
 fn drop_unusable(log: [RawReading], tides: tide.Table, rules: Rules) -> Cleaned {
   claim every line: Int { result.mentions(line) == log.count(raw => raw.line == line) }
+  claim result.shoals.size == 0
 
   var cleaned = Cleaned {}
   for done, raw in log {
@@ -118,6 +133,14 @@ fn check_keep(keep: Set<Int>, echoes: [Echo]) {
 
 // Step 3.
 fn stray_fixes(echoes: [Echo]) -> List<Reason?> {
+  claim result.size == echoes.size and every i, echo in echoes {
+    is_stray = has_neighbours(echoes, i)
+      and not are_within(50, echo.at, echoes[i - 1].at)
+      and not are_within(50, echo.at, echoes[i + 1].at)
+      and are_within(50, echoes[i - 1].at, echoes[i + 1].at)
+    if is_stray { result[i] == :stray_fix } else { result[i] is none }
+  }
+
   List.filled_by(echoes.size, index => {
     if track.is_stray(echoes, index) { some(Reason.stray_fix) } else { none }
   })
@@ -125,6 +148,22 @@ fn stray_fixes(echoes: [Echo]) -> List<Reason?> {
 
 // Step 4.
 fn spikes(echoes: [Echo], spike: Int) -> List<Reason?> {
+  claim result.size == echoes.size and every i, echo in echoes {
+    is_deep = has_neighbours(echoes, i)
+      and echo.depth > echoes[i - 1].depth + spike
+      and echo.depth > echoes[i + 1].depth + spike
+    is_shallow = has_neighbours(echoes, i)
+      and echo.depth < echoes[i - 1].depth - spike
+      and echo.depth < echoes[i + 1].depth - spike
+    if is_deep {
+      result[i] == :deep_spike
+    } else if is_shallow and not is_borne_out(echoes, i) {
+      result[i] == :shallow_spike
+    } else {
+      result[i] is none
+    }
+  }
+
   others = Witnesses(echoes)
   List.filled_by(echoes.size, index => spike_at(index, others, spike))
 }
@@ -155,6 +194,21 @@ fn Cleaned.drop_all(edit self, reasons: [Reason?], keep: Set<Int>) {
   claim every echo in old @kept {
     if keep.has(echo.reading.line) {
       any left in @kept { left.reading.line == echo.reading.line }
+    }
+  }
+
+  // Each echo that stays, and each new shoal, had that verdict.
+  claim every left in @kept {
+    any i, echo in old @kept {
+      identical(left, echo) and (reasons[i] is none or keep.has(echo.reading.line))
+    }
+  }
+
+  claim if (old @shoals).size == 0 {
+    every shoal in @shoals {
+      any i, echo in old @kept {
+        identical(shoal, echo) and reasons[i] == :shallow_spike and not keep.has(echo.reading.line)
+      }
     }
   }
 

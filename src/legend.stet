@@ -28,6 +28,10 @@ pub spec fn warns_of_guess(entry: Entry) -> Bool {
   entry is :notes(lines) and lines.has("Tide partly guessed")
 }
 
+pub spec fn warns_of_shoals(entry: Entry) -> Bool {
+  entry is :notes(lines) and lines.has("Lone shoals removed")
+}
+
 // How many characters of the monospace font fit across a column.
 const title_width = 17
 const note_width = 26
@@ -47,6 +51,10 @@ pub data Key {
 pub fn Key.entries(self) -> List<Entry> {
   claim if @is_tide_guessed {
     any entry in result { warns_of_guess(entry) }
+  }
+
+  claim if @are_shoals_removed {
+    any entry in result { warns_of_shoals(entry) }
   }
 
   tide = if @level == 0 { "below datum" } else { "at a {metres_text(@level)} m tide" }

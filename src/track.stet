@@ -6,6 +6,12 @@ import ./units { Depth }
 // A reading that has a fix and a bottom. `depth` is corrected for the draft and the tide.
 pub data Echo { reading: Reading, at: Location, depth: Depth }
 
+pub spec fn has_neighbours(echoes: [Echo], index: Int) -> Bool {
+  0 < index < echoes.size - 1 and every other in index - 1..=index + 1 {
+    (echoes[other].reading.time - echoes[index].reading.time).micros().abs() <= 10_000_000
+  }
+}
+
 // Returns the echoes just before and after one, if both are recent enough to judge it by.
 pub fn neighbours(echoes: [Echo], index: Int) -> (Echo, Echo)? {
   require 0 <= index < echoes.size
