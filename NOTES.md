@@ -1,7 +1,7 @@
 # Notes
 
 ## Open questions
-None.
+- Should `--clean` also drop a fix that's over 100 km out but isn't a stray by step 3, such as the first line of a log or two bad fixes in a row? Today it stops the run with its line number, as without cleaning.
 
 ## Rules that must always hold
 1. Contours never cross each other.
