@@ -1,7 +1,7 @@
 # Notes
 
 ## Open questions
-- Should `--clean` also drop a fix that's over 100 km out but isn't a stray by step 3, such as the first line of a log or two bad fixes in a row? Today it stops the run with its line number, as without cleaning.
+- Should a short legend keep `Tide partly guessed` and `Lone shoals removed`? Its ticket lists five things "and nothing else", but rules 8 and 10 need those two warnings on the slate. Today they stay, under the water level, and take a row each when they apply.
 
 ## Rules that must always hold
 1. Contours never cross each other.
@@ -14,6 +14,8 @@
 8. If any depth on my slate rests on a tide that the report calls a guess, the slate says so.
 9. With `--clean`, every reading is either charted, or counted and listed once with its reason. The map is the one I'd get by deleting the listed lines and not cleaning, given the same room on the slate.
 10. Shallow water that a second reading bears out is never dropped as a shallow spike. If any shallow spike is dropped, my slate says so.
+11. A short legend still gives my title, the scale, north, the water level and every site's name.
+12. A slate that has room for the full legend has room for the short one.
 
 ## Other rules
 - Depths and heights are read to the nearest millimetre, and positions to the nearest centimetre.
@@ -27,6 +29,7 @@
 - A depth is from 0 to 11,000 m before the draft is added, and a tide's height is within 100 m of the datum.
 - Without `--clean`, bad fixes and false depths, such as a sounder's 0 or 9999 for "no bottom", are charted with no warning.
 - A site, or a reading that isn't left out or dropped, is refused if it's over 100 km from the median position of such readings. A nearer stray fix that isn't dropped is charted, and shrinks the scale.
+- With `--clean`, a fix over 100 km out that isn't a stray by step 3 still stops the run, with its line number.
 - If no reading is inside the tide table, there's no chart. If no triangle is within the limit, the chart has figures but no contours, and the report warns.
 - A gap is the length of a triangle's side. A triangle with any side over the limit is left blank.
 - Of readings at one position, the shallowest is used.
@@ -44,6 +47,8 @@
 - Every pair of sites is listed on the slate if that leaves the map 55% of it, or costs the map nothing. Otherwise it has the leg from each site to the next in the file. The report always has every pair.
 - The legend is beside the map on a wide slate and below it on a tall one, unless it only fits the other way.
 - A slate with no room for the legend and a map 35 mm across is refused, and so are sites too crowded to letter.
+- `--short-legend` leaves out `True north is up`, the contour interval, the three samples of water and the gap, with no empty rows in their place. The warnings of rules 8 and 10 stay.
+- A short legend shares the slate by the same rules as a full one, so the room that it frees may go to more legs instead of the map.
 - `--out` may not name an input, and a failed run leaves the old chart as it was.
 - `no bottom` goes by the logged depth to the nearest millimetre, before the draft and the tide. Spikes go by the depth after those and `--level`.
 - Cleaning measures a straight line between two positions, to a few micrometres, and doesn't use the map.
