@@ -20,6 +20,7 @@ pub data Settings {
   level: Height,
   interval: Interval,
   variation: Variation?,
+  is_legend_short: Bool,
   // Whether cleaning dropped a shallow spike.
   are_shoals_removed: Bool,
 }
@@ -157,22 +158,23 @@ fn share_slate(
     interval: settings.interval,
     shallows: settings.shallows(),
     max_gap: bed.max_gap * 10,
+    is_short: settings.is_legend_short,
   }
 
   route = sites.in_order(planned, settings.variation)
-  short = Layout.of(
+  with_route = Layout.of(
     settings.slate,
     key.entries() + legend.site_entries(planned, route, settings.variation),
   ) else fail ChartError.slate_too_small
 
   pairs = sites.every_pair(planned, settings.variation)
   whole = settings.slate.inside()
-  enough = min(short.map_area(), whole.width() * whole.height() * 55 / 100)
+  enough = min(with_route.map_area(), whole.width() * whole.height() * 55 / 100)
   match Layout.of(
     settings.slate,
     key.entries() + legend.site_entries(planned, pairs, settings.variation),
   ) {
-    some(long) if long.map_area() >= enough => (long, pairs)
-    else => (short, route)
+    some(with_pairs) if with_pairs.map_area() >= enough => (with_pairs, pairs)
+    else => (with_route, route)
   }
 }

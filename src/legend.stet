@@ -46,6 +46,8 @@ pub data Key {
   interval: Int,
   shallows: Int,
   max_gap: Int,
+  // A short key leaves out how to read the map, but not the warnings about its depths.
+  is_short: Bool,
 }
 
 pub fn Key.entries(self) -> List<Entry> {
@@ -57,13 +59,16 @@ pub fn Key.entries(self) -> List<Entry> {
     any entry in result { warns_of_shoals(entry) }
   }
 
+  title = Entry.title(wrap(@title, title_width))
   tide = if @level == 0 { "below datum" } else { "at a {metres_text(@level)} m tide" }
   var depths = wrap("Metres {tide}", note_width)
   if @is_tide_guessed { depths.push("Tide partly guessed") }
   if @are_shoals_removed { depths.push("Lone shoals removed") }
+  if @is_short { return [title, :scale_and_north, :notes(depths)] }
+
   depths.push("Contours every {metres_text(@interval)} m")
   [
-    :title(wrap(@title, title_width)),
+    title,
     :scale_and_north,
     :notes(["True north is up"]),
     :notes(depths),

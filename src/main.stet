@@ -42,6 +42,7 @@ data Options {
   out: cli.File?,  // save the SVG here, instead of printing it
   title: Text = "Reef chart",  // the heading on the slate
   slate: Slate = Slate { width: 200, height: 150 },  // width and height in millimetres
+  short_legend: Bool,  // leave the key out of the legend, to make room on a small slate
   interval: IntervalInMetres = 2,  // the depth from one contour to the next
   max_gap: GapInMetres = 30,  // leave water blank where readings are further apart than this
   level: HeightInMetres = 0.0,  // show depths for a tide this high above the table's datum
@@ -202,6 +203,7 @@ fn run(options: Options) {
     level: millimetres(options.level),
     interval: options.interval.units * 100,
     variation: options.variation,
+    is_legend_short: options.short_legend,
     are_shoals_removed: dropped.any(gone => gone.reason is :shallow_spike),
   }
 

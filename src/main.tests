@@ -790,3 +790,118 @@ test "a run that has no chart to write leaves the old list" with scenarios {
     expect read_file("list") == "old"
   })
 }
+
+const five_sites: List<Text> = [
+  "Mooring,-16.7005,146.2015",
+  "Bommie,-16.7008,146.2030",
+  "Pinnacle,-16.7020,146.2026",
+  "Garden,-16.7025,146.2008",
+  "Spur,-16.7012,146.2004",
+]
+
+// The reef is about 400 m wide.
+fn write_reef(site_count: Size) {
+  write_log([
+    "10:10:00Z,-16.7000,146.2000,7.2",
+    "10:15:00Z,-16.7000,146.2037,7.4",
+    "10:20:00Z,-16.7030,146.2000,7.6",
+    "10:25:00Z,-16.7030,146.2037,7.8",
+    "10:30:00Z,-16.7014,146.2018,7.5",
+  ])
+  write_file("sites", "name,latitude,longitude\n" + five_sites[..site_count].join("\n"))
+}
+
+test "a short legend shares the slate by the same rules, and the report keeps its form"
+    with scenarios {
+  (slate, options, scale, interval) = each(
+    ("150x100", "--sites sites", "11,000", 2),
+    ("150x100", "--sites sites --short-legend", "4,900", 2),
+    ("120x81", "--sites sites --short-legend", "7,800", 2),
+    ("200x150", "--sites sites --short-legend", "3,100", 2),
+    ("90x110", "--level 1.5 --interval 5 --short-legend", "6,000", 5),
+  )
+  with_tool(() => {
+    write_reef(5)
+    result = chart("-o chart.svg --slate {slate} {options}")
+    expect result.exit_code == 0 and result.stdout == ""
+    expect result.stderr.contains("left blank for a gap over 30 m\n")
+    expect result.stderr.contains(
+      "Scale: 1:{scale}, on a slate of {slate} mm\nContours: 0, every {interval} m\n"
+    )
+  })
+}
+
+test "a slate can be too small even for a short legend" with scenarios {
+  with_tool(() => {
+    write_reef(5)
+    expect chart("-o chart.svg --slate 120x80 --sites sites --short-legend") == refusal(
+      1,
+      "the slate has no room for both the map and its legend: use a larger --slate, or fewer sites",
+    )
+  })
+}
+
+// Returns all that's written in a successful run's legend, which ends the SVG.
+fn legend_texts(result: CommandResult) -> List<Str> {
+  expect result.exit_code == 0
+  drawn = result.stdout.cut_text(`<g id="legend"`).1 else panic("it has a legend")
+  drawn.split_text("</text>")
+    .filter(piece => piece.contains("<text"))
+    .filter_map(piece => piece.cut_last('>').1)
+}
+
+test "a short legend has the title, the scale, north, the level, the sites and the legs"
+    with scenarios {
+  with_tool(() => {
+    write_reef(3)
+    result =
+      chart("--slate 125x75 --sites sites --variation 7 --title 'Turtle Reef' --short-legend")
+    expect result.stderr.contains(
+      "Scale: 1:7,100, on a slate of 125x75 mm\nContours: 0, every 2 m\n"
+    )
+    expect legend_texts(result) == [
+      "Turtle Reef",
+      "0",
+      "200 m",
+      "N",
+      "Metres below datum",
+      "A",
+      "Mooring",
+      "B",
+      "Bommie",
+      "C",
+      "Pinnacle",
+      "Magnetic, variation 7°E",
+      "Leg   Out   Back  Distance",
+      "A-B   095°  275°     163 m",
+      "A-C   138°  318°     203 m",
+      "B-C   191°  011°     139 m",
+    ]
+  })
+}
+
+test "a short legend needs one site to list sites, and two for legs" with scenarios {
+  with_tool(() => {
+    write_reef(1)
+    expect legend_texts(chart("--short-legend --level 1.5"))
+      == ["Reef chart", "0", "100 m", "N", "Metres at a 1.5 m tide"]
+    expect legend_texts(chart("--short-legend --sites sites"))
+      == ["Reef chart", "0", "100 m", "N", "Metres below datum", "A", "Mooring"]
+  })
+}
+
+test "a short legend still warns of a guessed tide and of lone shoals" with scenarios {
+  (is_guessed, is_cleaned) = (each(false, true), each(false, true))
+  with_tool(() => {
+    write_log(noisy_track())
+    var notes: List<Str> = ["Metres below datum"]
+    if is_guessed {
+      write_file("tides", "{tides}\n2027-01-05T12:00:00Z,0.5")
+      notes.push("Tide partly guessed")
+    }
+
+    if is_cleaned { notes.push("Lone shoals removed") }
+    result = chart(if is_cleaned { "--short-legend --clean" } else { "--short-legend" })
+    expect legend_texts(result)[4..] == notes
+  })
+}

@@ -28,6 +28,7 @@ expect_text err 'no such file or folder'
 
 expect_exit 0 "$PROGRAM" --help
 expect_text out usage
+expect_text out --short-legend
 
 # The list of dropped lines can't share the chart's file, under any name.
 clean() { "$PROGRAM" readings.csv --tides tides.csv --clean "$@"; }
