@@ -600,6 +600,17 @@ test "a stray fix may be anywhere on Earth, and has no effect on the map" with s
   })
 }
 
+test "a far fix that isn't a stray stops a cleaning run, with its line" with scenarios {
+  (latitudes, line) = each(([5, 0, 0, 0, 0], 2), ([0, 5, 5, 0, 0], 3))
+  with_tool(() => {
+    write_log(List.filled_by(5, i => "10:00:0{i}Z,{latitudes[i]},1,8"))
+    expect chart("--clean") == refusal(
+      1,
+      "readings: line {line}: the position is over 100 km from the middle of the survey",
+    )
+  })
+}
+
 // On the equator, 50 m is 0.000449158° of longitude.
 test "a stray fix is over 50 m from two neighbours that are within 50 m" with scenarios {
   (middle, last, strays) = each(
