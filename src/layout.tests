@@ -1,3 +1,5 @@
+import ./legend { Key }
+
 type Side = Int where 70 <= it <= 320
 type Height = Int where 1 <= it <= 5
 
@@ -55,5 +57,38 @@ test "what fits a slate fits every larger one" (
     if Layout.of(Slate { width, height }, entries) is none { return }
     expect Layout.of(Slate { width: width + wider, height }, entries) is not none
     expect Layout.of(Slate { width, height: height + taller }, entries) is not none
+  }
+}
+
+type WordCount = Int where 0 <= it <= 12
+
+test "a slate that has room for the full legend has room for the short one" (
+  width: Narrow,
+  height: Narrow,
+  title_words: WordCount,
+  is_tide_guessed: Bool,
+  are_shoals_removed: Bool,
+  heights: List<Height?>,
+) {
+  slate = Slate { width, height }
+  key = Key {
+    title: "Reef ".repeat(title_words),
+    level: 0,
+    is_tide_guessed,
+    are_shoals_removed,
+    interval: 2000,
+    shallows: 6000,
+    max_gap: 30_000,
+    is_short: false,
+  }
+
+  // Add spaces and notes to both, until the full one no longer fits.
+  var full = key.entries(), short = Key { ..key, is_short: true }.entries()
+  for rows in heights + List.filled(100, some(Height(1))) {
+    if Layout.of(slate, full) is none { return }
+    expect Layout.of(slate, short) is not none
+    entry: Entry = if rows is some(count) { :notes(List.filled(count, "x")) } else { :space }
+    full.push(entry)
+    short.push(entry)
   }
 }

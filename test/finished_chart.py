@@ -229,13 +229,14 @@ def check_legs(lines, sites, dots, scale, variation):
     return len(legs)
 
 
-def check(tables, width, height, max_gap, interval, level="0", variation=None, is_crowded=False):
+def check(tables, width, height, max_gap, interval, level="0", variation=None, is_crowded=False, is_short=False):
     readings, tides, sites = tables
     for name, table in zip(("readings", "tides", "sites"), tables):
         save(f"{name}.csv", table)
     options = f"--slate {width}x{height} --max-gap {max_gap} --interval {interval}".split()
     options += ["--level", level] if level != "0" else []
     options += ["--variation", str(variation)] if variation is not None else []
+    options += ["--short-legend"] if is_short else []
     files = ["readings.csv", "--tides", "tides.csv", "--sites", "sites.csv"]
     run = subprocess.run([os.environ["PROGRAM"], *files, *options], capture_output=True, text=True, check=True)
     survey = Survey(readings, tides, level)
@@ -289,13 +290,14 @@ def check(tables, width, height, max_gap, interval, level="0", variation=None, i
     assert all(legend[legend.index(site["name"]) - 1] == chr(ord("A") + i) for i, site in enumerate(sites))
     north = "True bearings" if variation is None else f"Magnetic, variation {abs(variation)}°{'EW'[variation < 0]}"
     datum = "Metres below datum" if level == "0" else f"Metres at a {level} m tide"
-    key = [north, datum, f"Contours every {interval} m", f"{shallows / 1000:g} m or less", f"(gaps over {max_gap} m)"]
-    assert all(line in " ".join(legend) for line in key), legend
+    assert all(line in " ".join(legend) for line in (north, datum)), legend
+    key = [f"Contours every {interval} m", f"{shallows / 1000:g} m or less", f"(gaps over {max_gap} m)"]
+    assert all((line in " ".join(legend)) != is_short for line in key), legend
     warned = re.findall(r"the tide is a guess for (\d+) reading", run.stderr)
     assert warned == ([str(survey.guesses)] if survey.guesses else [])
     above_note = [above for above, line in itertools.pairwise(legend) if line == "Tide partly guessed"]
     assert above_note == ([datum] if survey.guesses else [])
-    return [depth for depth, _ in numbers(part["figures"])], [depth for depth, _ in numbers(part["labels"])]
+    return [depth for depth, _ in numbers(part["figures"])], [depth for depth, _ in numbers(part["labels"])], run.stderr
 
 
 with open("example.csv", "w") as out:
@@ -304,10 +306,14 @@ example = rows("example.csv"), rows(EXAMPLE / "tides.csv"), rows(EXAMPLE / "site
 check(example, 200, 150, max_gap=35, interval=2)
 check(example, 100, 150, max_gap=15, interval=0.5, is_crowded=True)
 
-figures, labels = check(made_up.drying_flat(), 300, 250, max_gap=25, interval=2, variation=-12.5)
+_, _, report = check(example, 150, 100, max_gap=30, interval=2, is_short=True)
+assert "Scale: 1:4,800," in report and "only has room for the leg from each site to the next" in report
+
+figures, labels, _ = check(made_up.drying_flat(), 300, 250, max_gap=25, interval=2, variation=-12.5)
 assert min(figures) < 0 < max(figures) and min(labels) <= 0
-figures, _ = check(made_up.drying_flat(), 210, 297, max_gap=18.5, interval=3, level="-9.25", variation=7)
+figures, _, _ = check(made_up.drying_flat(), 210, 297, max_gap=18.5, interval=3, level="-9.25", variation=7)
 assert min(figures) < -10 and max(figures) > 10
-figures, _ = check(made_up.deep_bank(), 360, 260, max_gap=800, interval=100, level="1.5", variation=12)
+figures, _, _ = check(made_up.deep_bank(), 360, 260, max_gap=800, interval=100, level="1.5", variation=12)
 assert min(figures) < 100 and max(figures) > 1000
 check(made_up.three_days(), 300, 250, max_gap=25, interval=2)
+check(made_up.three_days(), 120, 180, max_gap=25, interval=2, level="1.5", variation=-12.5, is_short=True)
