@@ -53,6 +53,15 @@ ChartError is Shown {
   }
 }
 
+spec fn has_essentials(shown: [Placed], planned: [Site], settings: Settings) -> Bool {
+  any placed in shown { legend.gives_title(placed.entry, settings.title) }
+    and any placed in shown { placed.entry is :scale_and_north }
+    and any placed in shown { legend.gives_level(placed.entry, settings.level) }
+    and every index, site in planned {
+      any placed in shown { legend.names_site(placed.entry, index, site) }
+    }
+}
+
 pub fn Chart.new(charted: Survey, bed: Seabed, planned: [Site], settings: Settings) -> Chart {
   // The contours are the seabed's, with none added or left out.
   claim if succeeds {
@@ -88,6 +97,9 @@ pub fn Chart.new(charted: Survey, bed: Seabed, planned: [Site], settings: Settin
       every figure in result.figures { not figure.area.is_nearer(mark.badge, 0) }
     }
   }
+
+  // Short or full, the legend has the title, the scale, north, the water level and every site.
+  claim if succeeds { has_essentials(result.legend, planned, settings) }
 
   // If any depth rests on a guessed tide, the legend says so.
   claim if succeeds and charted.guessed_tides > 0 {
@@ -142,6 +154,7 @@ fn share_slate(
   planned: [Site],
 ) -> (Layout, List<Leg>) {
   claim if succeeds { settings.slate.holds(result.0.map) }
+  claim if succeeds { has_essentials(result.0.legend, planned, settings) }
   claim if succeeds and charted.guessed_tides > 0 {
     any placed in result.0.legend { legend.warns_of_guess(placed.entry) }
   }

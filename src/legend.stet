@@ -32,6 +32,20 @@ pub spec fn warns_of_shoals(entry: Entry) -> Bool {
   entry is :notes(lines) and lines.has("Lone shoals removed")
 }
 
+pub spec fn gives_title(entry: Entry, title: Str) -> Bool {
+  entry is :title(lines) and lines == wrap(title, title_width)
+}
+
+pub spec fn gives_level(entry: Entry, level: Int) -> Bool {
+  entry is :notes(lines) and every line in level_lines(level) { lines.has(line) }
+}
+
+pub spec fn names_site(entry: Entry, index: Size, site: Site) -> Bool {
+  entry is :site(letter, lines)
+    and letter == sites.letter(index)
+    and lines == wrap(site.name, name_width)
+}
+
 // How many characters of the monospace font fit across a column.
 const title_width = 17
 const note_width = 26
@@ -51,6 +65,10 @@ pub data Key {
 }
 
 pub fn Key.entries(self) -> List<Entry> {
+  claim any entry in result { gives_title(entry, @title) }
+  claim any entry in result { entry is :scale_and_north }
+  claim any entry in result { gives_level(entry, @level) }
+
   claim if @is_tide_guessed {
     any entry in result { warns_of_guess(entry) }
   }
@@ -60,8 +78,7 @@ pub fn Key.entries(self) -> List<Entry> {
   }
 
   title = Entry.title(wrap(@title, title_width))
-  tide = if @level == 0 { "below datum" } else { "at a {metres_text(@level)} m tide" }
-  var depths = wrap("Metres {tide}", note_width)
+  var depths = level_lines(@level)
   if @is_tide_guessed { depths.push("Tide partly guessed") }
   if @are_shoals_removed { depths.push("Lone shoals removed") }
   if @is_short { return [title, :scale_and_north, :notes(depths)] }
@@ -79,7 +96,16 @@ pub fn Key.entries(self) -> List<Entry> {
   ]
 }
 
+fn level_lines(level: Int) -> List<Text> {
+  tide = if level == 0 { "below datum" } else { "at a {metres_text(level)} m tide" }
+  wrap("Metres {tide}", note_width)
+}
+
 pub fn site_entries(planned: [Site], legs: [Leg], variation: Variation?) -> List<Entry> {
+  claim every index, site in planned {
+    any entry in result { names_site(entry, index, site) }
+  }
+
   var entries = List<Entry>()
   if not planned.is_empty() { entries.push(:space) }
   for index, site in planned {
