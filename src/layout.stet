@@ -1,5 +1,7 @@
 // Shares the slate between the map and the legend.
-import ./legend { Entry }
+part proofs/layout
+
+import ./legend { Entry, Key }
 import ./paper { Place, Rect, Slate, mm }
 
 pub const column_width = 45 * mm
@@ -37,6 +39,8 @@ pub fn Layout.of(slate: Slate, entries: [Entry]) -> Layout? {
 }
 
 fn beside(inside: Rect, entries: [Entry]) -> Layout? {
+  claim (result is not none) == fits_beside(inside, entries)
+
   columns = try flow(entries, inside.height() / row_height)
   right = inside.right - columns.size * column_width
   if right - inside.left < narrowest_map { return none }
@@ -45,6 +49,8 @@ fn beside(inside: Rect, entries: [Entry]) -> Layout? {
 }
 
 fn below(inside: Rect, entries: [Entry]) -> Layout? {
+  claim (result is not none) == fits_below(inside, entries)
+
   for rows in 1..=(inside.height() - narrowest_map - gutter) / row_height {
     columns = flow(entries, rows) else continue
     if columns.size * column_width - gutter > inside.width() { continue }
@@ -60,6 +66,8 @@ fn below(inside: Rect, entries: [Entry]) -> Layout? {
 
 // Fills one column after another. Returns none if an entry is taller than a column.
 fn flow(entries: [Entry], rows: Int) -> List<List<Entry>>? {
+  claim (result is not none) == are_within(entries, rows)
+  claim if result is some(filled) { filled.size == reach(entries, rows).columns }
   claim if result is some(filled) {
     every entry in entries {
       entry is :space or any column in filled { column.has(entry) }
@@ -67,7 +75,10 @@ fn flow(entries: [Entry], rows: Int) -> List<List<Entry>>? {
   }
 
   var columns = List<List<Entry>>(), free = 0
-  for entry in entries {
+  for at, entry in entries {
+    invariant columns.size == reach(entries[..at], rows).columns
+    invariant free == reach(entries[..at], rows).free
+
     if entry.rows() > rows { return none }
     if entry.rows() > free or columns.is_empty() {
       if entry is :space { continue }

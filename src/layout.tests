@@ -1,5 +1,3 @@
-import ./legend { Key }
-
 type Side = Int where 70 <= it <= 320
 type Height = Int where 1 <= it <= 5
 
