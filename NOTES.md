@@ -2,6 +2,7 @@
 
 ## Open questions
 - Should a short legend keep `Tide partly guessed` and `Lone shoals removed`? Its ticket lists five things "and nothing else", but rules 8 and 10 need those two warnings on the slate. Today they stay, under the water level, and take a row each when they apply.
+- Should a short legend ever leave a worse map than the full one? Today it can, since the slate is shared by the same rules: it may list more legs, or move between the side and the bottom. It always fits (rule 12), but with dozens of sites its map can be refused as too crowded to letter when the full legend's isn't.
 
 ## Rules that must always hold
 1. Contours never cross each other.
