@@ -916,3 +916,29 @@ test "a short legend still warns of a guessed tide and of lone shoals" with scen
     expect legend_texts(result)[4..] == notes
   })
 }
+
+// Lines 2 to 5 are the corners of 400 by 300 m of water that's 12 m deep. Each row is a position
+// and a depth, which the tide makes 1 m less.
+fn write_lagoon(rows: [Str]) {
+  corners: List<Str> = [
+    "-16.8000000,146.2000000,13",
+    "-16.8000000,146.2037523,13",
+    "-16.7972892,146.2000000,13",
+    "-16.7972892,146.2037523,13",
+  ]
+  all = corners + rows
+  write_log(List.filled_by(all.size, i => "10:{i.zero_pad(2)}:00Z,{all[i]}"))
+}
+
+test "a head keeps its figure when it's made a site, if there's room on any side of the dot"
+    with scenarios {
+  with_tool(() => {
+    write_lagoon(["-16.7986446,146.2018762,3", "-16.7989518,146.2021013,3.5"])
+    write_file("sites", "name,lat,lon\nBommie,-16.7989518,146.2021013\n")
+    expect chart().stdout.contains(">2.5</text>")
+
+    result = chart("--sites sites")
+    expect result.stderr.contains("Depth figures: 6\nSite A: Bommie")
+    expect result.stdout.contains(">2.5</text>")
+  })
+}
