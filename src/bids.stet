@@ -1,17 +1,20 @@
 // Has every sounding bid for a figure on the slate, and says what a diver can rely on in the
 // result.
 import ./figures { Candidate, Figure, compete, width_of }
-import ./marks { is_moved }
+import ./marks { is_moved, may_step_to }
 import ./paper { Rect, mm }
 import ./survey { Sounding, Survey }
 import ./view { View }
 
-// Whether the area is one that the sounding could bid for. It's as wide as the survey's widest
-// figure, and is centred on the sounding or within 6 mm of there.
-spec fn is_bid(area: Rect, sounding: Sounding, charted: Survey, view: View) -> Bool {
+// Returns the area that's centred on the sounding, and as wide as the survey's widest figure.
+spec fn own_area(sounding: Sounding, charted: Survey, view: View) -> Rect {
   (least, greatest) = charted.depth_range()
-  width = max(width_of(least), width_of(greatest))
-  is_moved(Rect.around(view.place(sounding.at), width, figures.height), area, 6 * mm)
+  Rect.around(view.place(sounding.at), max(width_of(least), width_of(greatest)), figures.height)
+}
+
+// Whether the area is one that the sounding could bid for.
+spec fn is_bid(area: Rect, sounding: Sounding, charted: Survey, view: View) -> Bool {
+  is_moved(own_area(sounding, charted, view), area, 6 * mm)
 }
 
 pub spec fn are_fair(chosen: [Figure], charted: Survey, view: View) -> Bool {
@@ -36,6 +39,25 @@ spec fn keep_the_shallowest(chosen: [Figure], charted: Survey, view: View) -> Bo
     any figure in chosen {
       figure.depth <= sounding.depth and any area: Rect {
         is_bid(area, sounding, charted, view) and compete(figure.area, area)
+      }
+    }
+  }
+}
+
+// A sounding that has to step off a dot gets one of the places that it could move to, unless every
+// one of them competes with a figure that's at least as shallow.
+pub spec fn lose_none_to_dots(chosen: [Figure], charted: Survey, view: View, dots: [Rect]) -> Bool {
+  every sounding in charted.soundings {
+    wanted = own_area(sounding, charted, view)
+    has_one = any figure in chosen {
+      figure.depth <= sounding.depth and may_step_to(wanted, figure.area, dots, view.frame)
+    }
+
+    has_one or every room: Rect {
+      if may_step_to(wanted, room, dots, view.frame) {
+        any figure in chosen {
+          figure.depth <= sounding.depth and compete(figure.area, room)
+        }
       }
     }
   }
@@ -66,6 +88,7 @@ pub fn settle(charted: Survey, view: View, dots: [Rect]) -> List<Figure> {
   proved require every sounding in charted.soundings { view.shows(sounding.at) }
   claim are_legible(result, view)
   claim keep_the_shallowest(result, charted, view)
+  claim lose_none_to_dots(result, charted, view, dots)
   claim hide_nothing(result, charted, view)
   claim are_real(result, charted, view)
 

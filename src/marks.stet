@@ -49,6 +49,17 @@ pub spec fn is_moved(from: Rect, to: Rect, reach: Int) -> Bool {
     and across * across + down * down <= reach * reach
 }
 
+// Whether the figure covers a dot, and `room` is a place that it could move to: in the frame, off
+// every dot, and up to 6 mm away in whole half millimetres.
+pub spec fn may_step_to(figure: Rect, room: Rect, dots: [Rect], frame: Rect) -> Bool {
+  dots.any(dot => dot.is_nearer(figure, 0))
+    and is_moved(figure, room, 6 * mm)
+    and (room.left - figure.left) % 500 == 0
+    and (room.top - figure.top) % 500 == 0
+    and frame.holds(room)
+    and not dots.any(dot => dot.is_nearer(room, 0))
+}
+
 // Moves a figure off any dots. A site is often on the shallowest spot, and a diver needs both. If
 // there's no room close by, the figure stays where it is.
 pub fn step_aside(figure: Rect, dots: [Rect], frame: Rect) -> Rect {
