@@ -17,6 +17,7 @@
 10. Shallow water that a second reading bears out is never dropped as a shallow spike. If any shallow spike is dropped, my slate says so.
 11. A short legend still gives my title, the scale, north, the water level and every site's name.
 12. A slate that has room for the full legend has room for the short one.
+13. A site's dot never costs a head its figure while there's room within 6 mm.
 
 ## Other rules
 - Depths and heights are read to the nearest millimetre, and positions to the nearest centimetre.
@@ -40,7 +41,7 @@
 - A figure shows the least depth under it, which needn't be the reading at its centre.
 - A deep figure may stand beside a head that lost its space to a shallower one. Only the contours show that head.
 - A reading that's in no triangle can still have a figure.
-- A figure moves up to 6 mm to clear a site's dot. If that isn't enough, it's drawn over the dot.
+- A figure that would cover a site's dot moves up to 6 mm, in whole half millimetres, to the nearest place that clears the dots and competes with no figure at least as shallow. It's lost if every place that clears the dots competes. If no place clears the dots, it competes where it is, and is drawn over the dot.
 - The line from a site's dot to its letter keeps clear of other dots and letters, figures and labels. If no such place is found, the letter takes the nearest room, and a warning names each letter whose line isn't clear.
 - A contour is only labelled where the label touches no other contour, so short or crowded ones have none. The report warns if no contour has one.
 - True north is up, and the scale is the closest round one that shows every reading and site, up to 1:100.

@@ -1,7 +1,7 @@
 // Has every sounding bid for a figure on the slate, and says what a diver can rely on in the
 // result.
 import ./figures { Candidate, Figure, compete, width_of }
-import ./marks { is_moved, may_step_to }
+import ./marks { is_moved }
 import ./paper { Rect, mm }
 import ./survey { Sounding, Survey }
 import ./view { View }
@@ -44,22 +44,11 @@ spec fn keep_the_shallowest(chosen: [Figure], charted: Survey, view: View) -> Bo
   }
 }
 
-// A sounding that has to step off a dot gets one of the places that it could move to, unless every
-// one of them competes with a figure that's at least as shallow.
+// No dot costs a sounding its figure while there's room within 6 mm.
 pub spec fn lose_none_to_dots(chosen: [Figure], charted: Survey, view: View, dots: [Rect]) -> Bool {
   every sounding in charted.soundings {
     wanted = own_area(sounding, charted, view)
-    has_one = any figure in chosen {
-      figure.depth <= sounding.depth and may_step_to(wanted, figure.area, dots, view.frame)
-    }
-
-    has_one or every room: Rect {
-      if may_step_to(wanted, room, dots, view.frame) {
-        any figure in chosen {
-          figure.depth <= sounding.depth and compete(figure.area, room)
-        }
-      }
-    }
+    figures.had_every_chance(wanted, sounding.depth, chosen, dots, view.frame)
   }
 }
 
@@ -92,32 +81,25 @@ pub fn settle(charted: Survey, view: View, dots: [Rect]) -> List<Figure> {
   claim hide_nothing(result, charted, view)
   claim are_real(result, charted, view)
 
-  figures.choose(candidates(charted, view, dots))
+  figures.choose(candidates(charted, view), dots, view.frame)
 }
 
 // Every sounding bids for room for the longest number, since its figure may show a neighbor's
 // depth.
-fn candidates(charted: Survey, view: View, dots: [Rect]) -> List<Candidate> {
+fn candidates(charted: Survey, view: View) -> List<Candidate> {
   proved require every sounding in charted.soundings { view.shows(sounding.at) }
   claim result.size == charted.soundings.size
   claim every i, sounding in charted.soundings {
     result[i].at == view.place(sounding.at)
       and result[i].depth == sounding.depth
-      and is_bid(result[i].area, sounding, charted, view)
+      and result[i].area == own_area(sounding, charted, view)
       and view.frame.holds(result[i].area)
-  }
-
-  // A bid is only off centre to clear a dot.
-  claim every bid in result {
-    centred = Rect.around(bid.at, bid.area.width(), figures.height)
-    bid.area == centred or dots.any(dot => dot.is_nearer(centred, 0))
   }
 
   (least, greatest) = charted.depth_range()
   width = figures.width_for(least, greatest)
   charted.soundings.map(sounding => {
     at = view.place(sounding.at)
-    area = marks.step_aside(Rect.around(at, width, figures.height), dots, view.frame)
-    Candidate { at, area, depth: sounding.depth }
+    Candidate { at, area: Rect.around(at, width, figures.height), depth: sounding.depth }
   })
 }

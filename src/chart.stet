@@ -88,8 +88,10 @@ pub fn Chart.new(charted: Survey, bed: Seabed, planned: [Site], settings: Settin
 
   claim if succeeds { bids.are_fair(result.figures, charted, result.view) }
   claim if succeeds {
-    dot_areas = result.marks.map(mark => marks.dot_area(mark.at))
-    bids.lose_none_to_dots(result.figures, charted, result.view, dot_areas)
+    any areas: List<Rect> {
+      marks.are_dots_of(areas, result.marks)
+        and bids.lose_none_to_dots(result.figures, charted, result.view, areas)
+    }
   }
 
   claim if succeeds {

@@ -1,5 +1,6 @@
 // Chooses which depths are printed as figures.
 import ./paper { Place, Rect, mm }
+import ./placing { may_have, may_step_to, room_for }
 import ./units { Depth }
 
 // A sounding's bid for space: where it was taken, and the area that its figure would cover.
@@ -8,7 +9,7 @@ pub data Candidate { at: Place, area: Rect, depth: Depth }
 pub data Figure { area: Rect, depth: Depth }
 
 // Figures compete if there's less clear space than this between them.
-const clearance = 7 * mm
+pub const clearance = 7 * mm
 
 pub const font_size = 3 * mm
 pub const height = 2850
@@ -20,13 +21,30 @@ pub spec fn compete(a: Rect, b: Rect) -> Bool {
     or b.bottom + clearance <= a.top)
 }
 
-fn is_crowding(a: Rect, b: Rect) -> Bool {
-  claim result == compete(a, b)
-
-  a.is_nearer(b, clearance)
+// Whether a figure that's at least as shallow as `depth` competes for the area.
+pub spec fn is_taken(area: Rect, depth: Depth, chosen: [Figure]) -> Bool {
+  any figure in chosen { figure.depth <= depth and compete(figure.area, area) }
 }
 
-pub fn choose(candidates: [Candidate]) -> List<Figure> {
+// Whether a figure that has to step off a dot got one of the places that it could move to, or every
+// one of them is taken.
+pub spec fn had_every_chance(
+  wanted: Rect,
+  depth: Depth,
+  chosen: [Figure],
+  dots: [Rect],
+  frame: Rect,
+) -> Bool {
+  any figure in chosen {
+    figure.depth <= depth and may_step_to(wanted, figure.area, dots, frame)
+  }
+    or every room: Rect {
+      if may_step_to(wanted, room, dots, frame) { is_taken(room, depth, chosen) }
+    }
+}
+
+// `dots` are the areas of the sites' dots, which a figure steps aside from, within `frame`.
+pub fn choose(candidates: [Candidate], dots: [Rect], frame: Rect) -> List<Figure> {
   // Figures never crowd each other.
   claim every j in 0..result.size {
     every i in 0..j { not compete(result[i].area, result[j].area) }
@@ -34,9 +52,13 @@ pub fn choose(candidates: [Candidate]) -> List<Figure> {
 
   // A sounding only loses its space to a figure that's at least as shallow.
   claim every candidate in candidates {
-    any figure in result {
-      figure.depth <= candidate.depth and compete(figure.area, candidate.area)
+    any area: Rect {
+      may_have(candidate.area, area, dots, frame) and is_taken(area, candidate.depth, result)
     }
+  }
+
+  claim every candidate in candidates {
+    had_every_chance(candidate.area, candidate.depth, result, dots, frame)
   }
 
   // No figure is printed over a sounding that's shallower than it says.
@@ -46,52 +68,66 @@ pub fn choose(candidates: [Candidate]) -> List<Figure> {
     }
   }
 
-  // Each figure has the area that a sounding bid for.
+  // Each figure has an area that a sounding bid for.
   claim every figure in result {
-    any candidate in candidates { candidate.area == figure.area }
+    any candidate in candidates { may_have(candidate.area, figure.area, dots, frame) }
   }
 
   // Each figure is a real depth, from that place.
   claim every figure in result {
     any candidate in candidates {
       candidate.depth == figure.depth
-        and (candidate.area == figure.area or figure.area.has(candidate.at))
+        and (may_have(candidate.area, figure.area, dots, frame) or figure.area.has(candidate.at))
     }
   }
 
-  winners(candidates)
+  winners(candidates, dots, frame)
     .map(winner => Figure { area: winner.area, depth: least_under(winner, candidates) })
 }
 
 // Gives out the space, shallowest first.
-fn winners(candidates: [Candidate]) -> List<Candidate> {
+fn winners(candidates: [Candidate], dots: [Rect], frame: Rect) -> List<Figure> {
   claim every j in 0..result.size {
     every i in 0..j { not compete(result[i].area, result[j].area) }
   }
 
   claim every candidate in candidates {
-    any winner in result {
-      winner.depth <= candidate.depth and compete(winner.area, candidate.area)
+    any area: Rect {
+      may_have(candidate.area, area, dots, frame) and is_taken(area, candidate.depth, result)
     }
   }
 
-  claim every winner in result { candidates.has(winner) }
+  claim every candidate in candidates {
+    had_every_chance(candidate.area, candidate.depth, result, dots, frame)
+  }
+
+  claim every winner in result {
+    any candidate in candidates {
+      candidate.depth == winner.depth and may_have(candidate.area, winner.area, dots, frame)
+    }
+  }
 
   var queue = copy candidates
   queue.sort_by_int(candidate => candidate.depth)
-  var kept = List<Candidate>()
+  var kept = List<Figure>()
   for at, candidate in queue {
     invariant every winner in kept {
       every i in at..queue.size { winner.depth <= queue[i].depth }
     }
 
     invariant every i in 0..at {
-      any winner in kept {
-        winner.depth <= queue[i].depth and compete(winner.area, queue[i].area)
+      any area: Rect {
+        may_have(queue[i].area, area, dots, frame) and is_taken(area, queue[i].depth, kept)
       }
     }
 
-    if not kept.any(winner => is_crowding(winner.area, candidate.area)) { kept.push(candidate) }
+    invariant every i in 0..at {
+      had_every_chance(queue[i].area, queue[i].depth, kept, dots, frame)
+    }
+
+    if room_for(candidate.area, kept, dots, frame) is some(area) {
+      kept.push(Figure { area, depth: candidate.depth })
+    }
   }
 
   kept
@@ -99,7 +135,7 @@ fn winners(candidates: [Candidate]) -> List<Candidate> {
 
 // A winner can lie over a shallower sounding, which lost to a still shallower one further off.
 // Printing the winner's own depth there would hide it.
-fn least_under(winner: Candidate, candidates: [Candidate]) -> Depth {
+fn least_under(winner: Figure, candidates: [Candidate]) -> Depth {
   claim result <= winner.depth
   claim every other in candidates {
     if winner.area.has(other.at) { result <= other.depth }

@@ -14,6 +14,10 @@ pub data Crowded {}
 
 pub fn dot_area(at: Place) -> Rect { Rect.around(at, 2 * dot_radius, 2 * dot_radius) }
 
+pub spec fn are_dots_of(areas: [Rect], marks: [Mark]) -> Bool {
+  areas.size == marks.size and every i, mark in marks { areas[i] == dot_area(mark.at) }
+}
+
 pub fn Mark.leader_touches(self, area: Rect) -> Bool {
   area.grown(leader_width / 2).meets_line(@at, @badge.centre())
 }
@@ -49,29 +53,6 @@ pub spec fn is_moved(from: Rect, to: Rect, reach: Int) -> Bool {
     and across * across + down * down <= reach * reach
 }
 
-// Whether the figure covers a dot, and `room` is a place that it could move to: in the frame, off
-// every dot, and up to 6 mm away in whole half millimetres.
-pub spec fn may_step_to(figure: Rect, room: Rect, dots: [Rect], frame: Rect) -> Bool {
-  dots.any(dot => dot.is_nearer(figure, 0))
-    and is_moved(figure, room, 6 * mm)
-    and (room.left - figure.left) % 500 == 0
-    and (room.top - figure.top) % 500 == 0
-    and frame.holds(room)
-    and not dots.any(dot => dot.is_nearer(room, 0))
-}
-
-// Moves a figure off any dots. A site is often on the shallowest spot, and a diver needs both. If
-// there's no room close by, the figure stays where it is.
-pub fn step_aside(figure: Rect, dots: [Rect], frame: Rect) -> Rect {
-  claim is_moved(figure, result, 6 * mm)
-  claim if frame.holds(figure) { frame.holds(result) }
-  claim if frame.holds(figure) and not dots.any(dot => dot.is_nearer(figure, 0)) {
-    result == figure
-  }
-
-  nearest_room(figure, dots, frame, 0, 6 * mm, _ => true) else figure
-}
-
 // Finds room for each site's letter, clear of the dots, the figures and the other letters. Its
 // leader is kept clear too, unless the site is hemmed in.
 pub fn place(dots: [Place], figures: [Rect], frame: Rect) -> List<Mark> {
@@ -93,14 +74,12 @@ pub fn place(dots: [Place], figures: [Rect], frame: Rect) -> List<Mark> {
   for index, at in dots {
     letter = sites.letter(index)
     wanted = Rect.around(at, badge_font_size * (letter.size * 95 + 30) / 100, 4 * mm)
-    clear = nearest_room(wanted, taken, frame, mm / 2, longest_move, room => {
+    clear = nearest_room(wanted, taken, frame, room => {
       mark = Mark { at, letter, badge: room }
       mark.is_clear(dots, figures, placed) and not placed.any(other => other.leader_touches(room))
     })
 
-    badge = clear
-      else nearest_room(wanted, taken, frame, mm / 2, longest_move, _ => true)
-      else fail Crowded {}
+    badge = clear else nearest_room(wanted, taken, frame, _ => true) else fail Crowded {}
     taken.push(badge)
     placed.push(Mark { at, letter, badge })
   }
@@ -111,7 +90,7 @@ pub fn place(dots: [Place], figures: [Rect], frame: Rect) -> List<Mark> {
 const longest_move = 25 * mm
 
 // Moves of whole half millimetres, shortest first.
-const moves: List<Place> = list_moves()
+pub const moves: List<Place> = list_moves()
 
 fn list_moves() -> List<Place> {
   var all = List<Place>()
@@ -122,31 +101,19 @@ fn list_moves() -> List<Place> {
   all.sorted_by(move => move.x * move.x + move.y * move.y)
 }
 
-// Returns the area after the shortest move that leaves it in the frame, and `gap` clear of all
-// that's taken, in a place that suits.
-fn nearest_room(
-  area: Rect,
-  taken: [Rect],
-  frame: Rect,
-  gap: Int,
-  reach: Int,
-  suits: fn(Rect) -> Bool,
-) -> Rect? {
+// Returns the area after the shortest move that leaves it in the frame, and half a millimetre clear
+// of all that's taken, in a place that suits.
+fn nearest_room(area: Rect, taken: [Rect], frame: Rect, suits: fn(Rect) -> Bool) -> Rect? {
   claim if result is some(room) {
-    frame.holds(room) and not taken.any(other => other.is_nearer(room, gap))
+    frame.holds(room) and not taken.any(other => other.is_nearer(room, mm / 2))
   }
 
-  claim if result is some(room) { is_moved(area, room, reach) }
-  spec is_in_room =
-    frame.holds(area) and not taken.any(other => other.is_nearer(area, gap)) and suits(area)
-  claim if is_in_room { result == area }
+  claim if result is some(room) { is_moved(area, room, longest_move) }
 
-  for tried, move in moves {
-    invariant if is_in_room { tried == 0 }
-
-    if move.x * move.x + move.y * move.y > reach * reach { break }
+  for move in moves {
+    if move.x * move.x + move.y * move.y > longest_move * longest_move { break }
     room = area.moved(move)
-    if frame.holds(room) and not taken.any(other => other.is_nearer(room, gap)) and suits(room) {
+    if frame.holds(room) and not taken.any(other => other.is_nearer(room, mm / 2)) and suits(room) {
       return room
     }
   }
