@@ -61,8 +61,9 @@ save("tides.csv", "time,height", ["2027-01-05T08:00:00Z,0", "2027-01-05T10:00:00
 grid = itertools.product(range(0, 401, 10), repeat=2)
 save("readings.csv", "time,lat,lon,depth", (f"2027-01-05T09:00:00Z,{position(x, y)},{2 + x / 15 + y / 40}" for x, y in grid))
 
-# A warning is no excuse where there's room.
-for count, spread in [(2, 1), (2, 15), (4, 30), (8, 100), (15, 400)] * 12:
-    assert not warned_letters(count, spread), f"there's room for {count} sites in {spread} m"
+# A warning is no excuse where there's room. In one of these clusters there's none: D is 1 m from A,
+# so its line has to lead away from A, and on that side are a figure, B's dot and two letters.
+roomy = [warned_letters(count, spread) for count, spread in [(2, 1), (2, 15), (4, 30), (8, 100), (15, 400)] * 12]
+assert {index: letters for index, letters in enumerate(roomy) if letters} == {7: {"D"}}, roomy
 crowds = [warned_letters(count, spread) for count, spread in [(6, 40), (8, 20), (12, 30), (20, 60)] * 6]
 assert any(crowds), "no cluster was crowded enough to try the warning"
