@@ -942,3 +942,24 @@ test "a head keeps its figure when it's made a site, if there's room on any side
     expect result.stdout.contains(">2.5</text>")
   })
 }
+
+test "a site's letter keeps off a head that has no figure" with scenarios {
+  with_tool(() => {
+    write_lagoon([
+      "-16.7986446,146.2018762,3",
+      "-16.7985452,146.2022045,3.5",
+      "-16.7987621,146.2023077,13",
+      "-16.7985723,146.2021670,13",
+      "-16.7985723,146.2022420,13",
+      "-16.7985090,146.2022045,13",
+    ])
+    write_file("sites", "name,lat,lon\nMooring,-16.7986627,146.2022045\n")
+    result = chart("--sites sites")
+    expect result.stderr.contains("Depth figures: 6\nWarning: no contour has room for a label")
+
+    // The head is 4.2 mm north of the dot, and the line ends in the middle of a letter 4 mm wide.
+    (_, some(rest)) = result.stdout.cut_text("M88.793 75.645L") else panic("the dot has a line")
+    [x, y] = rest.cut('"').0.words().filter_map(word => word.to_float()) else panic("it has an end")
+    expect (x - 88.793).abs() > 2.0 or (y - 71.45).abs() > 2.0
+  })
+}
