@@ -1,4 +1,6 @@
+import random
 import ./earth { Position }
+import ./paper { Place, mm }
 import ./survey { Reading }
 import ./tide
 
@@ -49,5 +51,63 @@ test "making a head a site doesn't cost it its figure, wherever a shallower head
   charted = lagoon([(x, y, 2000), (0, 0, 2500)])
   if chart_of(charted, []).figures.any(figure => figure.depth == 2500) {
     expect chart_of(charted, [(0, 0)]).figures.any(figure => figure.depth == 2500)
+  }
+}
+
+// Scatters readings and sites over the middle of the lagoon. Many depths are close to 2 m apart.
+fn random_reef(seed: u16) -> (Survey, List<(Int, Int)>) {
+  var rng = random.new(seed)
+  depths = [2000, 2500, 4500, 4650, 9999, 10_000, 12_000, 12_000, 12_000, 12_000, 12_050, 12_100]
+  rows = List.filled_by(1 + rng.below(300), _ => {
+    (rng.below(200) - 100, rng.below(200) - 100, depths[rng.below(depths.size)])
+  })
+
+  (
+    lagoon(rows),
+    List.filled_by(1 + rng.below(8), _ => (rng.below(200) - 100, rng.below(200) - 100)),
+  )
+}
+
+fn squared_distance(a: Place, b: Place) -> Int { (a.x - b.x).pow(2) + (a.y - b.y).pow(2) }
+
+// This is a slow, plain version of the rule.
+fn is_shoal(sounding: survey.Sounding, drawn: Chart) -> Bool {
+  at = drawn.view.place(sounding.at)
+  least = drawn.figures.map(figure => squared_distance(figure.area.centre(), at)).min()
+  drawn.figures.any(figure => {
+    squared_distance(figure.area.centre(), at) == least
+      and figure.depth.floor_div(100) * 100 > sounding.depth + 2000
+  })
+}
+
+// Whether a site's letter could be in `badge`, with a clear line and in nothing else's way.
+fn has_room(drawn: Chart, mark: Mark, badge: Rect) -> Bool {
+  others = drawn.marks.filter(other => other.letter != mark.letter)
+  areas = drawn.figures.map(figure => figure.area)
+  taken =
+    areas + others.map(other => other.badge) + drawn.marks.map(site => marks.dot_area(site.at))
+  drawn.view.frame.holds(badge)
+    and not taken.any(area => area.is_nearer(badge, mm / 2))
+    and not others.any(other => other.leader_touches(badge))
+    and not marks.unclear_letters(others + [Mark { ..mark, badge }], areas).has(mark.letter)
+}
+
+test "a letter only covers a shoal if it has nowhere else to go" (seed: u16) {
+  (charted, site_places) = random_reef(seed)
+  drawn = chart_of(charted, site_places)
+  places = charted.soundings
+    .filter(sounding => is_shoal(sounding, drawn))
+    .map(sounding => drawn.view.place(sounding.at))
+  for mark in drawn.marks {
+    if not places.any(at => mark.badge.has(at)) { continue }
+    for x in -50..=50 {
+      for y in -50..=50 {
+        wanted = Rect.around(mark.at, mark.badge.width(), mark.badge.height())
+        badge = wanted.moved(Place { x: 500 * x, y: 500 * y })
+        if x * x + y * y <= 2500 and not places.any(at => badge.has(at)) {
+          expect not has_room(drawn, mark, badge)
+        }
+      }
+    }
   }
 }
