@@ -43,6 +43,8 @@
 - A reading that's in no triangle can still have a figure.
 - A figure that would cover a site's dot moves up to 6 mm, in whole half millimetres, to the nearest place that clears the dots and competes with no figure at least as shallow. It's lost if every place that clears the dots competes. If no place clears the dots, it competes where it is, and is drawn over the dot.
 - The line from a site's dot to its letter keeps clear of other dots and letters, figures and labels. If no such place is found, the letter takes the nearest room, and a warning names each letter whose line isn't clear.
+- A letter takes the nearest such place within 25 mm that covers no shoal, its edge included. If there's none, it's placed as if there were no shoals.
+- Letters are placed in the file's order. If keeping them off shoals would leave a later one no room, all are placed as if there were no shoals, and then each moves off its shoal if the room that's left allows.
 - A contour is only labelled where the label touches no other contour, so short or crowded ones have none. The report warns if no contour has one.
 - True north is up, and the scale is the closest round one that shows every reading and site, up to 1:100.
 - Bearings are in whole degrees and distances in whole metres. Sites under half a metre apart have no bearing.

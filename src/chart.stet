@@ -9,6 +9,7 @@ import ./legend { Key }
 import ./marks { Mark }
 import ./paper { Rect, Slate }
 import ./seabed { Seabed }
+import ./shoals { Shoals }
 import ./sites { Leg, Site, Variation }
 import ./survey { Survey }
 import ./units { Height }
@@ -128,10 +129,12 @@ pub fn Chart.new(charted: Survey, bed: Seabed, planned: [Site], settings: Settin
   // Figures get their space first, and everything that can move fits around them.
   dots = site_points.map(point => view.place(point))
   chosen = bids.settle(charted, view, dots.map(marks.dot_area))
+  shallow = Shoals(charted.soundings, chosen, view)
   lettered = marks.place(
     dots,
     chosen.map(figure => figure.area),
     view.frame,
+    badge => shallow.any_under(badge),
   ) catch marks.Crowded(_) {
     fail ChartError.sites_crowded
   }

@@ -54,18 +54,24 @@ test "making a head a site doesn't cost it its figure, wherever a shallower head
   }
 }
 
-// Scatters readings and sites over the middle of the lagoon. Many depths are close to 2 m apart.
+// Scatters readings and sites over the middle of the lagoon. The steeper it is, the more shoals it
+// has.
 fn random_reef(seed: u16) -> (Survey, List<(Int, Int)>) {
   var rng = random.new(seed)
   depths = [2000, 2500, 4500, 4650, 9999, 10_000, 12_000, 12_000, 12_000, 12_000, 12_050, 12_100]
-  rows = List.filled_by(1 + rng.below(300), _ => {
-    (rng.below(200) - 100, rng.below(200) - 100, depths[rng.below(depths.size)])
+  slope = 200 * rng.below(4)
+  rows = List.filled_by(1 + rng.below(400), _ => {
+    (x, y) = (rng.below(200), rng.below(200))
+    (x - 100, y - 100, slope * x + depths[rng.below(depths.size)])
   })
 
-  (
-    lagoon(rows),
-    List.filled_by(1 + rng.below(8), _ => (rng.below(200) - 100, rng.below(200) - 100)),
-  )
+  // Sites that are close together hem in each other's letters.
+  reach = [10, 30, 100][rng.below(3)]
+  site_places = List.filled_by(1 + rng.below(10), _ => {
+    (rng.below(2 * reach) - reach, rng.below(2 * reach) - reach)
+  })
+
+  (lagoon(rows), site_places)
 }
 
 fn squared_distance(a: Place, b: Place) -> Int { (a.x - b.x).pow(2) + (a.y - b.y).pow(2) }

@@ -53,38 +53,105 @@ pub spec fn is_moved(from: Rect, to: Rect, reach: Int) -> Bool {
     and across * across + down * down <= reach * reach
 }
 
-// Finds room for each site's letter, clear of the dots, the figures and the other letters. Its
-// leader is kept clear too, unless the site is hemmed in.
-pub fn place(dots: [Place], figures: [Rect], frame: Rect) -> List<Mark> {
-  // Each site's dot stays where it's given, and has its own letter, inside the frame.
-  claim if succeeds {
-    result.size == dots.size and every i, mark in result {
-      mark.at == dots[i] and mark.letter == sites.letter(i) and frame.holds(mark.badge)
-    }
+// Whether each site's dot is where it's given, and has its own letter, in the frame and on no
+// figure.
+spec fn are_lettered(placed: [Mark], dots: [Place], figures: [Rect], frame: Rect) -> Bool {
+  placed.size == dots.size and every i, mark in placed {
+    mark.at == dots[i]
+      and mark.letter == sites.letter(i)
+      and frame.holds(mark.badge)
+      and every figure in figures { not figure.is_nearer(mark.badge, 0) }
   }
+}
 
-  // No letter covers a figure.
-  claim if succeeds {
-    every mark in result {
-      every figure in figures { not figure.is_nearer(mark.badge, 0) }
-    }
+// Finds room for each site's letter, clear of the dots, the figures and the other letters. It keeps
+// off shoals, and its leader is kept clear too, unless the site is hemmed in.
+pub fn place(
+  dots: [Place],
+  figures: [Rect],
+  frame: Rect,
+  hides_shoal: fn(Rect) -> Bool,
+) -> List<Mark> {
+  claim if succeeds { are_lettered(result, dots, figures, frame) }
+
+  scene = Scene { dots, figures, frame }
+  scene.letter_in_turn(hides_shoal) catch Crowded(_) {
+    // A letter that kept off a shoal may have taken the only room for a later one.
+    scene.move_off_shoals(scene.letter_in_turn(_ => false), hides_shoal)
   }
+}
 
-  var taken = dots.map(dot_area) + figures, placed = List<Mark>()
-  for index, at in dots {
+// What the letters have to fit around.
+data Scene { dots: [Place], figures: [Rect], frame: Rect }
+
+fn Scene.letter_in_turn(self, hides_shoal: fn(Rect) -> Bool) -> List<Mark> {
+  claim if succeeds { are_lettered(result, @dots, @figures, @frame) }
+
+  var placed = List<Mark>()
+  for index, at in @dots {
     letter = sites.letter(index)
-    wanted = Rect.around(at, badge_font_size * (letter.size * 95 + 30) / 100, 4 * mm)
-    clear = nearest_room(wanted, taken, frame, room => {
-      mark = Mark { at, letter, badge: room }
-      mark.is_clear(dots, figures, placed) and not placed.any(other => other.leader_touches(room))
-    })
-
-    badge = clear else nearest_room(wanted, taken, frame, _ => true) else fail Crowded {}
-    taken.push(badge)
+    badge = @clear_room(at, letter, placed, hides_shoal)
+      else @clear_room(at, letter, placed, _ => false)
+      else @room(at, letter, placed, _ => true)
+      else fail Crowded {}
     placed.push(Mark { at, letter, badge })
   }
 
   placed
+}
+
+// Moves letters off shoals, into the room that the others have left. One move can make room for
+// another.
+fn Scene.move_off_shoals(
+  self,
+  take placed: List<Mark>,
+  hides_shoal: fn(Rect) -> Bool,
+) -> List<Mark> {
+  proved require are_lettered(placed, @dots, @figures, @frame)
+  claim are_lettered(result, @dots, @figures, @frame)
+
+  var is_settled = false
+  while not is_settled {
+    is_settled = true
+    for index in 0..placed.size {
+      mark = placed[index]
+      if not hides_shoal(mark.badge) { continue }
+      others = placed[..index] + placed[index + 1..]
+      if @clear_room(mark.at, mark.letter, others, hides_shoal) is some(room) {
+        placed[index].badge = room
+        is_settled = false
+      }
+    }
+  }
+
+  placed
+}
+
+// Returns the nearest room for a letter that hides no shoal, has a clear leader and blocks no
+// other.
+fn Scene.clear_room(
+  self,
+  at: Place,
+  letter: Str,
+  others: [Mark],
+  hides_shoal: fn(Rect) -> Bool,
+) -> Rect? {
+  @room(at, letter, others, room => {
+    not hides_shoal(room)
+      and Mark { at, letter, badge: room }.is_clear(@dots, @figures, others)
+      and not others.any(other => other.leader_touches(room))
+  })
+}
+
+// Returns the nearest room for a letter that covers nothing else, and suits.
+fn Scene.room(self, at: Place, letter: Str, others: [Mark], suits: fn(Rect) -> Bool) -> Rect? {
+  claim if result is some(room) {
+    @frame.holds(room) and every figure in @figures { not figure.is_nearer(room, 0) }
+  }
+
+  wanted = Rect.around(at, badge_font_size * (letter.size * 95 + 30) / 100, 4 * mm)
+  taken = @dots.map(dot_area) + @figures + others.map(other => other.badge)
+  nearest_room(wanted, taken, @frame, suits)
 }
 
 const longest_move = 25 * mm

@@ -6,6 +6,10 @@ pub const mm = 1000
 pub data Place { x: Int, y: Int }
 pub data Rect { left: Int, top: Int, right: Int, bottom: Int } where left <= right and top <= bottom
 
+pub fn Place.squared_distance(self, other: Place) -> Int {
+  (@x - other.x) * (@x - other.x) + (@y - other.y) * (@y - other.y)
+}
+
 pub fn Rect.around(centre: Place, width: Int, height: Int) -> Rect {
   // The claims about figures rely on this to say what "centred" means.
   claim result.left + result.right == 2 * centre.x and result.top + result.bottom == 2 * centre.y
