@@ -1,8 +1,10 @@
 import random
 import ./earth { Position }
 import ./paper { Place, mm }
+import ./report
 import ./survey { Reading }
 import ./tide
+import ./units { metres_text }
 
 // Takes metres east and north, near the equator.
 fn position(x: Int, y: Int) -> Position {
@@ -27,6 +29,8 @@ fn lagoon(rows: [(Int, Int, Int)]) -> Survey {
   Survey(readings, tide.Table(rows_of_tide), 0)
 }
 
+const max_gap = 3000
+
 fn chart_of(charted: Survey, site_places: [(Int, Int)]) -> Chart {
   settings = Settings {
     title: "Lagoon",
@@ -39,7 +43,7 @@ fn chart_of(charted: Survey, site_places: [(Int, Int)]) -> Chart {
   }
 
   planned = site_places.map(((x, y)) => Site { line: 2, name: "Site", position: position(x, y) })
-  Chart(charted, Seabed(charted.soundings, 3000), planned, settings)
+  Chart(charted, Seabed(charted.soundings, max_gap), planned, settings)
 }
 
 type Offset = Int where -60 <= it <= 60
@@ -115,5 +119,30 @@ test "a letter only covers a shoal if it has nowhere else to go" (seed: u16) {
         }
       }
     }
+  }
+}
+
+test "the report counts exactly the shoals that the slate hides" (seed: u16) {
+  (charted, site_places) = random_reef(seed)
+  drawn = chart_of(charted, site_places)
+  triangles = Seabed(charted.soundings, max_gap).triangles
+  var hidden = List<(Int, Int)>()
+  for index, sounding in charted.soundings {
+    at = drawn.view.place(sounding.at)
+    is_covered =
+      drawn.marks.any(mark => mark.badge.has(at) or squared_distance(mark.at, at) <= 1300 * 1300)
+    is_corner =
+      triangles.any(triangle => [triangle.a.at, triangle.b.at, triangle.c.at].has(sounding.at))
+    if is_shoal(sounding, drawn) and (is_covered or not is_corner) {
+      hidden.push((sounding.depth, index + 2))
+    }
+  }
+
+  lines = report.drawing(drawn)
+  if hidden.min() is some((depth, line)) {
+    expect lines.get(3)
+      == "Warning: the slate hides shallow water at {hidden.size.with_noun("reading")}, the shallowest {metres_text(depth)} m on line {line}: try a larger --slate"
+  } else {
+    expect not lines.any(text => text.contains("hides"))
   }
 }

@@ -201,6 +201,21 @@ def check_dots(group, places):
     return dots
 
 
+def check_hidden(report, survey, triangles, placed, figures, dots, badges):
+    """The report warns of just the shoals that are under a dot or a letter, or in no triangle."""
+    corners = {corner for triangle in triangles for corner in triangle}
+    hidden = []
+    for (point, depth), line, (x, y, _) in zip(survey.soundings, survey.lines, placed, strict=True):
+        said, _ = min(figures, key=lambda figure: (math.dist(centre(figure[1]), (x, y)), -figure[0]))
+        is_under_dot = any(math.dist(dot, (x, y)) <= 1.3 for dot in dots)
+        is_under_letter = any(left <= x <= right and top <= y <= bottom for left, top, right, bottom in badges)
+        if round(1000 * said) > depth + 2000 and (is_under_dot or is_under_letter or point not in corners):
+            hidden.append((depth, line))
+    warned = re.findall(r"hides shallow water at (\S+) readings?, the shallowest (\S+) m on line (\d+):", report)
+    wanted = [(f"{len(hidden):,}", f"{depth / 1000:.10g}", str(line)) for depth, line in sorted(hidden)[:1]]
+    assert warned == wanted, f"the report warns of {warned}, but the slate hides {wanted}"
+
+
 def scale_bar(part):
     """Returns the metres for a millimetre, as a diver would read them off the bar."""
     left, _, right, _ = box(part["scale"][0])
@@ -280,6 +295,8 @@ def check(tables, width, height, max_gap, interval, level="0", variation=None, i
         assert a[2] <= b[0] or b[2] <= a[0] or a[3] <= b[1] or b[3] <= a[1], "two labels overlap"
 
     dots = check_dots(part["sites"], [on_slate(x / 100, y / 100) for x, y in map(survey.point, sites)])
+    badges = [box(rect) for rect in part["sites"].iter(SVG + "rect")]
+    check_hidden(run.stderr, survey, triangles, placed, numbers(part["figures"]), dots, badges)
     scale = scale_bar(part)
     assert math.isclose(scale * across, 1, rel_tol=1e-4), "the scale bar isn't true"
     assert f"Scale: 1:{round(1000 / across):,}," in run.stderr

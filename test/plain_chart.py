@@ -52,6 +52,7 @@ class Survey:
         tides = sorted((seconds(row), Fraction(row["height"])) for row in tide_rows)
         heights = [tide_at(seconds(row), tides) for row in readings]
         kept = [(row, height) for row, height in zip(readings, heights) if height is not None]
+        self.lines = [line for line, height in enumerate(heights, 2) if height is not None]
         self.guesses = sum(is_guess(seconds(row), tides) for row, _ in kept)
         latitudes, longitudes = zip(*(position(row) for row, _ in kept))
         west_to_east = sorted(longitudes, key=lambda longitude: (longitude - longitudes[0] + 180) % 360)
