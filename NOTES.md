@@ -18,6 +18,7 @@
 11. A short legend still gives my title, the scale, north, the water level and every site's name.
 12. A slate that has room for the full legend has room for the short one.
 13. A site's dot never costs a head its figure while there's room within 6 mm.
+14. If my slate hides a shoal, the report says so.
 
 ## Other rules
 - Depths and heights are read to the nearest millimetre, and positions to the nearest centimetre.
@@ -39,7 +40,8 @@
 - The shallows reach to the first contour that's at least 5 m deep.
 - Figures compete when they're under 7 mm apart. Of equal depths, the earlier reading wins.
 - A figure shows the least depth under it, which needn't be the reading at its centre.
-- A deep figure may stand beside a head that lost its space to a shallower one. Only the contours show that head.
+- A deep figure may stand beside a head that lost its space to a shallower one. Only the contours can show that head.
+- A shoal is under a dot if it's within 1.3 mm of its centre, which includes the white rim. Each reading counts, even a repeat of a position. A count of over 999 has commas, as in the other warnings.
 - A reading that's in no triangle can still have a figure.
 - A figure that would cover a site's dot moves up to 6 mm, in whole half millimetres, to the nearest place that clears the dots and competes with no figure at least as shallow. It's lost if every place that clears the dots competes. If no place clears the dots, it competes where it is, and is drawn over the dot.
 - The line from a site's dot to its letter keeps clear of other dots and letters, figures and labels. If no such place is found, the letter takes the nearest room, and a warning names each letter whose line isn't clear.

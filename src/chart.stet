@@ -11,7 +11,7 @@ import ./paper { Rect, Slate }
 import ./seabed { Seabed }
 import ./shoals { Shoals }
 import ./sites { Leg, Site, Variation }
-import ./survey { Survey }
+import ./survey { Sounding, Survey }
 import ./units { Height }
 import ./view { View }
 
@@ -36,6 +36,7 @@ pub data Chart {
   contours: List<Contour>,
   figures: List<Figure>,
   marks: List<Mark>,
+  hidden_shoals: List<Sounding>,
   labels: List<Label>,
   legend: List<Placed>,
   // The legs that the slate has room for.
@@ -150,6 +151,7 @@ pub fn Chart.new(charted: Survey, bed: Seabed, planned: [Site], settings: Settin
     contours: traced,
     figures: chosen,
     marks: lettered,
+    hidden_shoals: shallow.hidden(lettered, bed, view),
     legend: shared.legend,
     legs,
   }

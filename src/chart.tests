@@ -138,7 +138,7 @@ test "the report counts exactly the shoals that the slate hides" (seed: u16) {
     }
   }
 
-  lines = report.drawing(drawn)
+  lines = report.drawing(drawn, charted)
   if hidden.min() is some((depth, line)) {
     expect lines.get(3)
       == "Warning: the slate hides shallow water at {hidden.size.with_noun("reading")}, the shallowest {metres_text(depth)} m on line {line}: try a larger --slate"

@@ -227,7 +227,8 @@ fn run(options: Options) {
     fail Failure { trouble: :unwritable, message: "couldn't write the chart: {e}" }
   }
 
-  lines = summary + report.triangles(bed) + report.drawing(drawn) + report.legs(planned, drawn)
+  lines =
+    summary + report.triangles(bed) + report.drawing(drawn, charted) + report.legs(planned, drawn)
   io.print_error(lines.join("\n"))
 }
 

@@ -18,6 +18,11 @@ pub spec fn are_dots_of(areas: [Rect], marks: [Mark]) -> Bool {
   areas.size == marks.size and every i, mark in marks { areas[i] == dot_area(mark.at) }
 }
 
+// Whether the place is under the round dot, with its white rim, or under the letter.
+pub fn Mark.covers(self, spot: Place) -> Bool {
+  @at.squared_distance(spot) <= dot_radius * dot_radius or @badge.has(spot)
+}
+
 pub fn Mark.leader_touches(self, area: Rect) -> Bool {
   area.grown(leader_width / 2).meets_line(@at, @badge.centre())
 }

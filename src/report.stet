@@ -98,12 +98,18 @@ pub fn triangles(bed: Seabed) -> List<Text> {
   lines
 }
 
-pub fn drawing(drawn: Chart) -> List<Text> {
+pub fn drawing(drawn: Chart, charted: Survey) -> List<Text> {
   var lines: List<Text> = [
     "Scale: 1:{drawn.view.scale.with_commas()}, on a slate of {drawn.settings.slate} mm",
     "Contours: {drawn.contours.size}, every {metres_text(drawn.settings.interval)} m",
     "Depth figures: {drawn.figures.size}",
   ]
+  if drawn.hidden_shoals.min_by(shoal => shoal.depth) is some(least) {
+    lines.push(
+      "Warning: the slate hides shallow water at {drawn.hidden_shoals.size.with_noun("reading", "readings")}, the shallowest {metres_text(least.depth)} m on line {charted.line_of(least)}: try a larger --slate"
+    )
+  }
+
   if drawn.labels.is_empty() and not drawn.contours.is_empty() {
     lines.push("Warning: no contour has room for a label: try a larger --interval or --slate")
   }

@@ -149,6 +149,18 @@ fn shallowest_at_each_point(soundings: [Sounding]) -> List<Sounding> {
   sorted
 }
 
+// Returns those of the points that are a corner of no triangle.
+pub fn Seabed.unjoined(self, points: [Point]) -> Set<Point> {
+  var left = Set.of(points)
+  for triangle in @triangles {
+    _ = left.swap_remove(triangle.a.at)
+    _ = left.swap_remove(triangle.b.at)
+    _ = left.swap_remove(triangle.c.at)
+  }
+
+  left
+}
+
 // Returns the sides that have blank water on their right.
 pub fn Seabed.edge(self) -> List<Side> {
   overlap.outline(@triangles) else panic("no two triangles overlap")

@@ -1,6 +1,8 @@
 // Finds the shoals: the soundings whose nearest figure says that the water is over 2 m deeper.
 import ./figures { Figure }
+import ./marks { Mark }
 import ./paper { Place, Rect, mm }
+import ./seabed { Seabed }
 import ./survey { Sounding }
 import ./view { View }
 
@@ -38,6 +40,15 @@ pub fn Shoals.any_under(self, area: Rect) -> Bool {
   }
 
   false
+}
+
+// Returns the shoals that are under a site's dot or letter, or have no triangle for their contours.
+pub fn Shoals.hidden(self, lettered: [Mark], bed: Seabed, view: View) -> List<Sounding> {
+  unjoined = bed.unjoined(@soundings.map(sounding => sounding.at))
+  @soundings.filter(sounding => {
+    at = view.place(sounding.at)
+    unjoined.has(sounding.at) or lettered.any(mark => mark.covers(at))
+  })
 }
 
 // A figure as a diver reads it: its centre, and its depth after rounding.

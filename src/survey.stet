@@ -10,6 +10,8 @@ pub data Sounding { at: Point, depth: Depth }
 pub type Survey {
   pub readonly map: FlatMap,
   pub readonly soundings: List<Sounding>,
+  // Each sounding's line in the file. It's kept apart, since every triangle copies three soundings.
+  lines: List<Int>,
   // How many readings were left out because the tide table doesn't cover their time.
   pub readonly outside_tides: Int,
   // How many of the soundings were corrected by a tide that's only a guess.
@@ -80,10 +82,16 @@ pub fn Survey.new(
   }
 
   guessed_tides = inside.count(reading => tides.is_guess(reading.time))
-  Survey { map, soundings, outside_tides: readings.size - inside.size, guessed_tides }
+  lines = inside.map(reading => reading.line)
+  Survey { map, soundings, lines, outside_tides: readings.size - inside.size, guessed_tides }
 }
 
 pub fn Survey.is_tide_guessed(self) -> Bool { @guessed_tides > 0 }
+
+// Returns the first line that has this sounding's position and corrected depth.
+pub fn Survey.line_of(self, sounding: Sounding) -> Int {
+  @lines[@soundings.find(sounding) else panic("it's one of the survey's")]
+}
 
 // Returns the least depth and the greatest.
 pub fn Survey.depth_range(self) -> (Depth, Depth) {
