@@ -1012,3 +1012,37 @@ test "a hidden shoal has its corrected depth and its own line, after cleaning" w
     expect chart("--clean").stderr.contains(hidden_warning("1 reading", "9.999", 10))
   })
 }
+
+// Each row ends a reading, from its latitude to its note.
+fn write_notes(rows: [Str]) {
+  var text = "time,latitude,longitude,depth,notes\n"
+  for minute, row in rows { text.add("2027-01-05T10:0{minute}:00Z,{row}\n") }
+  write_file("tides", steady_tide)
+  write_file("readings", text)
+}
+
+test "ditto marks that would swallow a reading are refused" with scenarios {
+  with_tool(() => {
+    write_notes([
+      "-16.8000000,146.2000000,13,sand",
+      "-16.8000000,146.2000469,13,\"",
+      "-16.7999548,146.2000938,3,\"",
+      "-16.8000000,146.2001407,13,rock",
+      "-16.7999548,146.2001876,13,",
+    ])
+    expect chart(each("", "--clean"))
+      == refusal(1, "readings: a quoted cell may hold whole rows, on line 3")
+  })
+}
+
+test "a note may have a line break or a row's commas, if it hasn't both" with scenarios {
+  with_tool(() => {
+    write_notes([
+      "-16.8000000,146.2000000,13,\"sand, rubble,\nweed, rock\"",
+      "-16.8000000,146.2000469,13,\"sand, rubble, weed, rock, coral\"",
+      "-16.7999548,146.2000938,3,",
+    ])
+    result = chart("--clean --keep 4 --keep 5")
+    expect result.exit_code == 0 and result.stderr.starts_with("Readings: 3\n")
+  })
+}
