@@ -84,3 +84,37 @@ test "a raw log has a number exactly where a tidy one would accept it, and the s
   expect raw_readings(text).size == 1
   expect whole == (readings(text) catch _ { List<Reading>() })
 }
+
+type Note = plain | ditto | two_lines | commas
+type Column = Int where 0 <= it <= 6
+
+table note_text(note: Note) -> Str {
+  :plain     => "sand"
+  :ditto     => "\""
+  :two_lines => "\"a, b, c,\nd, e, f\""
+  :commas    => "\"a, b, c, d, e, f, g\""
+}
+
+test "whatever its notes are, a file gives every row or is refused" (
+  first: Note,
+  others: List<Note>,
+  column: Column,
+) {
+  notes = [first] + others + [Note.plain]
+  var rows: List<List<Text>> = [["time", "lat", "lon", "depth", "height", "name"]]
+  rows[0].insert(column, "notes")
+  for index, note in notes {
+    rows.push(["{Moment.epoch() + 1m * index}", "1", "2", "3", "0", "Wall"])
+    rows[index + 1].insert(column, note_text(note))
+  }
+
+  text = rows.map(row => row.join(",")).join(each("\n", "\r\n"))
+  counts = [
+    some(readings(text).size) catch _ { none },
+    some(raw_readings(text).size) catch _ { none },
+    some(tide_table(text).rows.size) catch _ { none },
+    some(dive_sites(text).size) catch _ { none },
+  ]
+  wanted = if notes.has(:ditto) { none } else { some(notes.size) }
+  expect counts.all(count => count == wanted)
+}
