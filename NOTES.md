@@ -19,6 +19,7 @@
 12. A slate that has room for the full legend has room for the short one.
 13. A site's dot never costs a head its figure while there's room within 6 mm.
 14. If my slate hides a shoal, the report says so.
+15. No row that I logged is lost without my being told.
 
 ## Other rules
 - Depths and heights are read to the nearest millimetre, and positions to the nearest centimetre.
@@ -28,6 +29,7 @@
 - Exactly when the report warns that the tide is a guess, the legend says `Tide partly guessed` under the water level. That line takes a row like any other, and is never dropped to make room.
 - Tide rows may be in any order, and may repeat, but two heights for one time are refused.
 - A row that can't be read stops the run, with its line number. With `--clean`, a reading's position or depth that can't be read doesn't. Rows of empty cells are skipped.
+- A cell that may hold whole rows is reported ahead of a bad value or a wrong count of cells in its row. A lone CR in a cell counts as a line break.
 - Headings may be in any case, and `lat`, `lon`, `lng` and `long` are accepted. Each column that's used has to be there exactly once.
 - A depth is from 0 to 11,000 m before the draft is added, and a tide's height is within 100 m of the datum.
 - Without `--clean`, bad fixes and false depths, such as a sounder's 0 or 9999 for "no bottom", are charted with no warning.

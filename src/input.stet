@@ -93,6 +93,12 @@ HeaderError is Shown {
   }
 }
 
+pub data QuotedRows { line: Int }
+
+QuotedRows is Shown {
+  fn text(self) -> Text { "a quoted cell may hold whole rows, on line {@line}" }
+}
+
 // Passes each row to `handle`, along with its line number. It reads by lines, since a csv.Reader
 // would stop at a repeated heading, or at an empty row that isn't as long as the header.
 fn each_row<T: csv.Csv + Owned>(text: Str, handle: fn(T, Int)) {
@@ -105,14 +111,30 @@ fn each_row<T: csv.Csv + Owned>(text: Str, handle: fn(T, Int)) {
     match reader.add_line(given) {
       :need_input => {}
       :row if is_empty(reader.row) => {}
-      :row => handle(reader.decode<T>(csv.RecordOptions { trim_cells: true }), reader.line)
-      :invalid(:wrong_cell_count)
-        if csv.rows(reader.raw_lines().utf8_lossy(), ',').all(row => is_empty(row)) => {}
+      :row => {
+        refuse_quoted_rows(reader.row, reader)
+        handle(reader.decode<T>(csv.RecordOptions { trim_cells: true }), reader.line)
+      }
+      :invalid(:wrong_cell_count) => for row in csv.rows(reader.raw_lines().utf8_lossy(), ',') {
+        refuse_quoted_rows(row, reader)
+        if not is_empty(row) {
+          fail csv.ParseError { line: reader.error_line(), kind: :wrong_cell_count }
+        }
+      }
       :invalid(kind) => fail csv.ParseError { line: reader.error_line(), kind }
     }
   }
 
   if reader.end() is :invalid(kind) { fail csv.ParseError { line: reader.error_line(), kind } }
+}
+
+// Two ditto marks make one quoted cell of all that's between them, which is valid CSV.
+fn refuse_quoted_rows(row: [Text], reader: csv.LineReader) {
+  if row.any(
+    cell => cell.count(",") >= reader.names.size - 1 and (cell.has('\n') or cell.has('\r'))
+  ) {
+    fail QuotedRows { line: reader.line }
+  }
 }
 
 // Returns the header with just the wanted columns named, and the number of its last line. Returns

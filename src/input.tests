@@ -118,3 +118,18 @@ test "whatever its notes are, a file gives every row or is refused" (
   wanted = if notes.has(:ditto) { none } else { some(notes.size) }
   expect counts.all(count => count == wanted)
 }
+
+test "a cell of several lines is refused once it has a row's commas, counting every column" {
+  (header, ending) = ("\nname,lat,lon,,note\n\n", each("\n", "\r\n", "\r"))
+  expect dive_sites("{header}\"Two\nlines\",1,2,,\",,{ending},\"").size == 1
+  expect dive_sites("{header}\"Two\nlines\",1,2,,\",,{ending},,\"") fails QuotedRows { line: 4 }
+}
+
+test "ditto marks get the blame for a row that they've broken" {
+  rows = each(
+    "Wall,\",2,,\nCave,\",2,,",
+    "Wall,1,2,\",\nCave,1,2,,\"",
+    "Wall,1,2,,\"\nArch,1,2,,\nCave,1,2,\",",
+  )
+  expect dive_sites("name,lat,lon,boat,note\n{rows}\n") fails QuotedRows { line: 2 }
+}
