@@ -1046,3 +1046,36 @@ test "a note may have a line break or a row's commas, if it hasn't both" with sc
     expect result.exit_code == 0 and result.stderr.starts_with("Readings: 3\n")
   })
 }
+
+test "a second --sites is refused" with scenarios {
+  with_tool(() => {
+    write_lagoon([])
+    write_file("sites", "name,lat,lon\nMooring,-16.7990964,146.2009381\n")
+    write_file("more", "name,lat,lon\nBommie,-16.7981928,146.2018762\n")
+    result = chart("-o chart.svg --sites sites --sites more")
+    expect result.exit_code == 2 and result.stderr.contains("--sites was given twice")
+    expect read_file("chart.svg") is none
+  })
+}
+
+test "no option that takes a value may be repeated, apart from --keep" with scenarios {
+  (option, value) = each(
+    ("--tides", "tides"),
+    ("--sites", "sites"),
+    ("--out", "chart.svg"),
+    ("--title", "Reef"),
+    ("--slate", "200x150"),
+    ("--interval", "2"),
+    ("--max-gap", "30"),
+    ("--level", "0"),
+    ("--variation", "7"),
+    ("--draft", "0"),
+    ("--max-depth", "200"),
+    ("--spike", "2"),
+    ("--dropped", "list"),
+  )
+  with_tool(() => {
+    result = chart("--clean {option} {value} {option}={value}")
+    expect result.exit_code == 2 and result.stderr.contains("{option} was given twice")
+  })
+}
