@@ -233,7 +233,7 @@ fn run(options: Options) {
 }
 
 fn main() -> u8 {
-  options = cli.read<Options>("reefchart") catch e { return cli.report(e) }
+  options = cli.read<Options>("reefchart", reject_repeats: true) catch e { return cli.report(e) }
   run(options) catch failure {
     return io.report(
       failure.trouble.exit_code,
