@@ -107,6 +107,16 @@ pub fn Chart.new(charted: Survey, bed: Seabed, planned: [Site], settings: Settin
     }
   }
 
+  // It lists every shoal that it hides, and nothing else.
+  claim if succeeds {
+    every sounding: Sounding {
+      result.hidden_shoals.has(sounding)
+        == (charted.soundings.has(sounding)
+          and shoals.is_shoal(sounding, result.figures, result.view)
+          and shoals.is_hidden(sounding, result.marks, bed, result.view))
+    }
+  }
+
   // Short or full, the legend has the title, the scale, north, the water level and every site.
   claim if succeeds { has_essentials(result.legend, planned, settings) }
 

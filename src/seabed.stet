@@ -50,7 +50,9 @@ spec fn are_in_line(soundings: [Sounding]) -> Bool {
   }
 }
 
-spec fn Triangle.has_corner(self, at: Point) -> Bool { @a.at == at or @b.at == at or @c.at == at }
+pub spec fn Triangle.has_corner(self, at: Point) -> Bool {
+  @a.at == at or @b.at == at or @c.at == at
+}
 
 pub fn Seabed.new(soundings: [Sounding], max_gap: Gap) -> Seabed {
   claim result.max_gap == max_gap
@@ -151,6 +153,11 @@ fn shallowest_at_each_point(soundings: [Sounding]) -> List<Sounding> {
 
 // Returns those of the points that are a corner of no triangle.
 pub fn Seabed.unjoined(self, points: [Point]) -> Set<Point> {
+  claim every at: Point {
+    result.has(at)
+      == (points.has(at) and every triangle in @triangles { not triangle.has_corner(at) })
+  }
+
   var left = Set.of(points)
   for triangle in @triangles {
     _ = left.swap_remove(triangle.a.at)
