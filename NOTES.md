@@ -1,8 +1,8 @@
 # Notes
 
 ## Open questions
-- Should a short legend keep `Tide partly guessed` and `Lone shoals removed`? Its ticket lists five things "and nothing else", but rules 8 and 10 need those two warnings on the slate. Today they stay, under the water level, and take a row each when they apply.
-- Should a short legend ever leave a worse map than the full one? Today it can, since the slate is shared by the same rules: it may list more legs, or move between the side and the bottom. It always fits (rule 12), but with dozens of sites its map can be refused as too crowded to letter when the full legend's isn't.
+- Should rule 13 also protect a head that's near a site, but whose own figure covers no dot? A shallower figure that steps off the dot takes the nearest place, as the ticket says, and can crowd it out. At 1:3,100, a site on a 2.0 m head costs a 2.5 m head 34 m north its figure. Today only a figure that would cover a dot may move.
+- Should a heading that may hold whole rows be refused too, for rule 15? Today only cells below the header are, as the ticket says, so a lone `"` in the header and another in a row lose the rows down to there.
 
 ## Rules that must always hold
 1. Contours never cross each other.
@@ -56,7 +56,8 @@
 - The legend is beside the map on a wide slate and below it on a tall one, unless it only fits the other way.
 - A slate with no room for the legend and a map 35 mm across is refused, and so are sites too crowded to letter.
 - `--short-legend` leaves out `True north is up`, the contour interval, the three samples of water and the gap, with no empty rows in their place. The warnings of rules 8 and 10 stay.
-- A short legend shares the slate by the same rules as a full one, so the room that it frees may go to more legs instead of the map.
+- A short legend shares the slate by the same rules as a full one, so the room that it frees may go to more legs instead of the map. It may sometimes leave a smaller map than the full one, or one that's too crowded to letter.
+- A repeated option is refused even if its value is the same. A switch, such as `--clean`, may be repeated.
 - `--out` may not name an input, and a failed run leaves the old chart as it was.
 - `no bottom` goes by the logged depth to the nearest millimetre, before the draft and the tide. Spikes go by the depth after those and `--level`.
 - Cleaning measures a straight line between two positions, to a few micrometres, and doesn't use the map.

@@ -1,5 +1,7 @@
 # Reviews
 
+Each review describes the program as it was then. Both bugs below have since been fixed, and README.md gives the limits that remain.
+
 ## 2027-01-08, second review
 One new bug, and five more gaps for the owner to decide. The program wasn't changed, so the first review's bug, further down, is still there too.
 

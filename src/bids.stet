@@ -44,7 +44,7 @@ spec fn keep_the_shallowest(chosen: [Figure], charted: Survey, view: View) -> Bo
   }
 }
 
-// No dot costs a sounding its figure while there's room within 6 mm.
+// A figure that would cover a dot isn't lost while there's room for it within 6 mm.
 pub spec fn lose_none_to_dots(chosen: [Figure], charted: Survey, view: View, dots: [Rect]) -> Bool {
   every sounding in charted.soundings {
     wanted = own_area(sounding, charted, view)
