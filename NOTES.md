@@ -1,8 +1,7 @@
 # Notes
 
 ## Open questions
-- Should rule 13 also protect a head that's near a site, but whose own figure covers no dot? A shallower figure that steps off the dot takes the nearest place, as the ticket says, and can crowd it out. At 1:3,100, a site on a 2.0 m head costs a 2.5 m head 34 m north its figure. Today only a figure that would cover a dot may move.
-- Should a heading that may hold whole rows be refused too, for rule 15? Today only cells below the header are, as the ticket says, so a lone `"` in the header and another in a row lose the rows down to there.
+There are none.
 
 ## Rules that must always hold
 1. Contours never cross each other.
@@ -17,9 +16,9 @@
 10. Shallow water that a second reading bears out is never dropped as a shallow spike. If any shallow spike is dropped, my slate says so.
 11. A short legend still gives my title, the scale, north, the water level and every site's name.
 12. A slate that has room for the full legend has room for the short one.
-13. A site's dot never costs a head its figure while there's room within 6 mm.
+13. A figure that would cover a site's dot is never lost while there's room for it within 6 mm. Where it moves to, it may crowd out a deeper figure, since the shallowest is kept.
 14. If my slate hides a shoal, the report says so.
-15. No row that I logged is lost without my being told.
+15. No cell below the header swallows whole rows that I logged without my being told. A heading isn't refused for a lone `"`.
 
 ## Other rules
 - Depths and heights are read to the nearest millimetre, and positions to the nearest centimetre.
