@@ -1,7 +1,7 @@
 // Has every sounding bid for a figure on the slate, and says what a diver can rely on in the
 // result.
 import ./figures { Candidate, Figure, compete, width_of }
-import ./marks { is_moved }
+import ./moves { is_moved }
 import ./paper { Rect, mm }
 import ./survey { Sounding, Survey }
 import ./view { View }

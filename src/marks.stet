@@ -1,4 +1,5 @@
 // Puts the dive sites on the chart: a dot at each, with its letter nearby.
+import ./moves { is_moved }
 import ./paper { Place, Rect, mm }
 import ./sites
 
@@ -48,14 +49,6 @@ fn Mark.is_clear(self, dots: [Place], figures: [Rect], marks: [Mark]) -> Bool {
 pub fn unclear_letters(marks: [Mark], figures: [Rect]) -> List<Text> {
   dots = marks.map(mark => mark.at)
   marks.filter(mark => not mark.is_clear(dots, figures, marks)).map(mark => mark.letter)
-}
-
-// Whether `to` is `from`, moved no further than `reach`.
-pub spec fn is_moved(from: Rect, to: Rect, reach: Int) -> Bool {
-  (across, down) = (to.left - from.left, to.top - from.top)
-  to.right == from.right + across
-    and to.bottom == from.bottom + down
-    and across * across + down * down <= reach * reach
 }
 
 // Whether each site's dot is where it's given, and has its own letter, in the frame and on no
@@ -160,18 +153,7 @@ fn Scene.room(self, at: Place, letter: Str, others: [Mark], suits: fn(Rect) -> B
 }
 
 const longest_move = 25 * mm
-
-// Moves of whole half millimetres, shortest first.
-pub const moves: List<Place> = list_moves()
-
-fn list_moves() -> List<Place> {
-  var all = List<Place>()
-  for y in -longest_move..=longest_move by mm / 2 {
-    for x in -longest_move..=longest_move by mm / 2 { all.push(Place { x, y }) }
-  }
-
-  all.sorted_by(move => move.x * move.x + move.y * move.y)
-}
+const letter_moves: List<Place> = moves.within(longest_move)
 
 // Returns the area after the shortest move that leaves it in the frame, and half a millimetre clear
 // of all that's taken, in a place that suits.
@@ -182,8 +164,7 @@ fn nearest_room(area: Rect, taken: [Rect], frame: Rect, suits: fn(Rect) -> Bool)
 
   claim if result is some(room) { is_moved(area, room, longest_move) }
 
-  for move in moves {
-    if move.x * move.x + move.y * move.y > longest_move * longest_move { break }
+  for move in letter_moves {
     room = area.moved(move)
     if frame.holds(room) and not taken.any(other => other.is_nearer(room, mm / 2)) and suits(room) {
       return room

@@ -1,13 +1,11 @@
 // Finds a place for one figure, among the sites' dots and the figures that came before it.
 import ./figures { Figure, clearance, compete }
-import ./marks { is_moved, moves }
+import ./moves { is_moved }
 import ./paper { Place, Rect, mm }
 
 // How far a figure may move to clear a dot.
 const longest_step = 6 * mm
-
-const steps: List<Place> =
-  moves.filter(move => move.x * move.x + move.y * move.y <= longest_step * longest_step)
+const steps: List<Place> = moves.within(longest_step)
 
 // Whether the figure covers a dot, and `room` is a place that it could move to: in the frame, off
 // every dot, and up to 6 mm away in whole half millimetres.
