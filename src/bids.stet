@@ -1,8 +1,9 @@
 // Has every sounding bid for a figure on the slate, and says what a diver can rely on in the
 // result.
-import ./figures { Candidate, Figure, compete, width_of }
+import ./figures { Figure, width_of }
 import ./moves { is_moved }
 import ./paper { Rect, mm }
+import ./placing { Candidate, compete }
 import ./survey { Sounding, Survey }
 import ./view { View }
 
@@ -48,7 +49,7 @@ spec fn keep_the_shallowest(chosen: [Figure], charted: Survey, view: View) -> Bo
 pub spec fn lose_none_to_dots(chosen: [Figure], charted: Survey, view: View, dots: [Rect]) -> Bool {
   every sounding in charted.soundings {
     wanted = own_area(sounding, charted, view)
-    figures.had_every_chance(wanted, sounding.depth, chosen, dots, view.frame)
+    placing.had_every_chance(wanted, sounding.depth, chosen, dots, view.frame)
   }
 }
 
@@ -81,7 +82,7 @@ pub fn settle(charted: Survey, view: View, dots: [Rect]) -> List<Figure> {
   claim hide_nothing(result, charted, view)
   claim are_real(result, charted, view)
 
-  figures.choose(candidates(charted, view), dots, view.frame)
+  placing.choose(candidates(charted, view), dots, view.frame)
 }
 
 // Every sounding bids for room for the longest number, since its figure may show a neighbor's

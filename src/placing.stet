@@ -1,15 +1,29 @@
-// Finds a place for one figure, among the sites' dots and the figures that came before it.
-import ./figures { Figure, clearance, compete }
+// Gives out the slate's space to depth figures, shallowest first, and moves them off sites' dots.
+import ./figures { Figure }
 import ./moves { is_moved }
 import ./paper { Place, Rect, mm }
+import ./units { Depth }
+
+// A sounding's bid for space: where it was taken, and the area that its figure would cover.
+pub data Candidate { at: Place, area: Rect, depth: Depth }
+
+// Figures compete if there's less clear space than this between them.
+const clearance = 7 * mm
 
 // How far a figure may move to clear a dot.
 const longest_step = 6 * mm
 const steps: List<Place> = moves.within(longest_step)
 
+pub spec fn compete(a: Rect, b: Rect) -> Bool {
+  not (a.right + clearance <= b.left
+    or b.right + clearance <= a.left
+    or a.bottom + clearance <= b.top
+    or b.bottom + clearance <= a.top)
+}
+
 // Whether the figure covers a dot, and `room` is a place that it could move to: in the frame, off
 // every dot, and up to 6 mm away in whole half millimetres.
-pub spec fn may_step_to(figure: Rect, room: Rect, dots: [Rect], frame: Rect) -> Bool {
+spec fn may_step_to(figure: Rect, room: Rect, dots: [Rect], frame: Rect) -> Bool {
   dots.any(dot => dot.is_nearer(figure, 0))
     and is_moved(figure, room, 6 * mm)
     and (room.left - figure.left) % 500 == 0
@@ -19,7 +33,7 @@ pub spec fn may_step_to(figure: Rect, room: Rect, dots: [Rect], frame: Rect) -> 
 }
 
 // Whether a figure may have the area. It's only moved to clear a dot.
-pub spec fn may_have(wanted: Rect, area: Rect, dots: [Rect], frame: Rect) -> Bool {
+spec fn may_have(wanted: Rect, area: Rect, dots: [Rect], frame: Rect) -> Bool {
   area == wanted or may_step_to(wanted, area, dots, frame)
 }
 
@@ -27,9 +41,140 @@ spec fn is_crowded(area: Rect, kept: [Figure]) -> Bool {
   any figure in kept { compete(figure.area, area) }
 }
 
+// Whether a figure that's at least as shallow as `depth` competes for the area.
+spec fn is_taken(area: Rect, depth: Depth, chosen: [Figure]) -> Bool {
+  any figure in chosen { figure.depth <= depth and compete(figure.area, area) }
+}
+
+// Whether a figure that has to step off a dot got one of the places that it could move to, or every
+// one of them is taken.
+pub spec fn had_every_chance(
+  wanted: Rect,
+  depth: Depth,
+  chosen: [Figure],
+  dots: [Rect],
+  frame: Rect,
+) -> Bool {
+  any figure in chosen {
+    figure.depth <= depth and may_step_to(wanted, figure.area, dots, frame)
+  }
+    or every room: Rect {
+      if may_step_to(wanted, room, dots, frame) { is_taken(room, depth, chosen) }
+    }
+}
+
+// `dots` are the areas of the sites' dots, which a figure steps aside from, within `frame`.
+pub fn choose(candidates: [Candidate], dots: [Rect], frame: Rect) -> List<Figure> {
+  // Figures never crowd each other.
+  claim every j in 0..result.size {
+    every i in 0..j { not compete(result[i].area, result[j].area) }
+  }
+
+  // A sounding only loses its space to a figure that's at least as shallow.
+  claim every candidate in candidates {
+    any area: Rect {
+      may_have(candidate.area, area, dots, frame) and is_taken(area, candidate.depth, result)
+    }
+  }
+
+  claim every candidate in candidates {
+    had_every_chance(candidate.area, candidate.depth, result, dots, frame)
+  }
+
+  // No figure is printed over a sounding that's shallower than it says.
+  claim every figure in result {
+    every candidate in candidates {
+      if figure.area.has(candidate.at) { figure.depth <= candidate.depth }
+    }
+  }
+
+  // Each figure has an area that a sounding bid for.
+  claim every figure in result {
+    any candidate in candidates { may_have(candidate.area, figure.area, dots, frame) }
+  }
+
+  // Each figure is a real depth, from that place.
+  claim every figure in result {
+    any candidate in candidates {
+      candidate.depth == figure.depth
+        and (may_have(candidate.area, figure.area, dots, frame) or figure.area.has(candidate.at))
+    }
+  }
+
+  winners(candidates, dots, frame)
+    .map(winner => Figure { area: winner.area, depth: least_under(winner, candidates) })
+}
+
+// Gives out the space, shallowest first.
+fn winners(candidates: [Candidate], dots: [Rect], frame: Rect) -> List<Figure> {
+  claim every j in 0..result.size {
+    every i in 0..j { not compete(result[i].area, result[j].area) }
+  }
+
+  claim every candidate in candidates {
+    any area: Rect {
+      may_have(candidate.area, area, dots, frame) and is_taken(area, candidate.depth, result)
+    }
+  }
+
+  claim every candidate in candidates {
+    had_every_chance(candidate.area, candidate.depth, result, dots, frame)
+  }
+
+  claim every winner in result {
+    any candidate in candidates {
+      candidate.depth == winner.depth and may_have(candidate.area, winner.area, dots, frame)
+    }
+  }
+
+  var queue = copy candidates
+  queue.sort_by_int(candidate => candidate.depth)
+  var kept = List<Figure>()
+  for at, candidate in queue {
+    invariant every winner in kept {
+      every i in at..queue.size { winner.depth <= queue[i].depth }
+    }
+
+    invariant every i in 0..at {
+      any area: Rect {
+        may_have(queue[i].area, area, dots, frame) and is_taken(area, queue[i].depth, kept)
+      }
+    }
+
+    invariant every i in 0..at {
+      had_every_chance(queue[i].area, queue[i].depth, kept, dots, frame)
+    }
+
+    if room_for(candidate.area, kept, dots, frame) is some(area) {
+      kept.push(Figure { area, depth: candidate.depth })
+    }
+  }
+
+  kept
+}
+
+// A winner can lie over a shallower sounding, which lost to a still shallower one further off.
+// Printing the winner's own depth there would hide it.
+fn least_under(winner: Figure, candidates: [Candidate]) -> Depth {
+  claim result <= winner.depth
+  claim every other in candidates {
+    if winner.area.has(other.at) { result <= other.depth }
+  }
+
+  claim result == winner.depth
+    or any other in candidates { winner.area.has(other.at) and other.depth == result }
+
+  var least = winner.depth
+  for other in candidates {
+    if winner.area.has(other.at) { least = min(least, other.depth) }
+  }
+
+  least
+}
+
 // Returns where a figure goes, or none if it has lost its space. It stays where it is if it's on no
 // dot, or if no place is clear of them.
-pub fn room_for(wanted: Rect, kept: [Figure], dots: [Rect], frame: Rect) -> Rect? {
+fn room_for(wanted: Rect, kept: [Figure], dots: [Rect], frame: Rect) -> Rect? {
   claim if result is some(area) {
     may_have(wanted, area, dots, frame) and not is_crowded(area, kept)
   }
