@@ -3,19 +3,19 @@
 import ./figures { Figure, width_of }
 import ./moves { is_moved }
 import ./paper { Rect, mm }
-import ./placing { Candidate, compete }
+import ./placing { Bid, compete }
 import ./survey { Sounding, Survey }
 import ./view { View }
 
 // Returns the area that's centred on the sounding, and as wide as the survey's widest figure.
-spec fn own_area(sounding: Sounding, charted: Survey, view: View) -> Rect {
+spec fn bid_area(sounding: Sounding, charted: Survey, view: View) -> Rect {
   (least, greatest) = charted.depth_range()
   Rect.around(view.place(sounding.at), max(width_of(least), width_of(greatest)), figures.height)
 }
 
-// Whether the area is one that the sounding could bid for.
-spec fn is_bid(area: Rect, sounding: Sounding, charted: Survey, view: View) -> Bool {
-  is_moved(own_area(sounding, charted, view), area, 6 * mm)
+// Whether the area is the one that the sounding bids for, or that one moved by up to 6 mm.
+spec fn is_near_bid(area: Rect, sounding: Sounding, charted: Survey, view: View) -> Bool {
+  is_moved(bid_area(sounding, charted, view), area, 6 * mm)
 }
 
 pub spec fn are_fair(chosen: [Figure], charted: Survey, view: View) -> Bool {
@@ -39,7 +39,7 @@ spec fn keep_the_shallowest(chosen: [Figure], charted: Survey, view: View) -> Bo
   every sounding in charted.soundings {
     any figure in chosen {
       figure.depth <= sounding.depth and any area: Rect {
-        is_bid(area, sounding, charted, view) and compete(figure.area, area)
+        is_near_bid(area, sounding, charted, view) and compete(figure.area, area)
       }
     }
   }
@@ -48,8 +48,13 @@ spec fn keep_the_shallowest(chosen: [Figure], charted: Survey, view: View) -> Bo
 // A figure that would cover a dot isn't lost while there's room for it within 6 mm.
 pub spec fn lose_none_to_dots(chosen: [Figure], charted: Survey, view: View, dots: [Rect]) -> Bool {
   every sounding in charted.soundings {
-    wanted = own_area(sounding, charted, view)
-    placing.had_every_chance(wanted, sounding.depth, chosen, dots, view.frame)
+    placing.had_every_chance(
+      bid_area(sounding, charted, view),
+      sounding.depth,
+      chosen,
+      dots,
+      view.frame,
+    )
   }
 }
 
@@ -62,12 +67,12 @@ spec fn hide_nothing(chosen: [Figure], charted: Survey, view: View) -> Bool {
   }
 }
 
-// Each figure is the depth of a sounding that bid for its area, or that lies under it.
+// Each figure is the depth of a sounding whose bid is within 6 mm of it, or that lies under it.
 spec fn are_real(chosen: [Figure], charted: Survey, view: View) -> Bool {
   every figure in chosen {
     any sounding in charted.soundings {
       sounding.depth == figure.depth
-        and (is_bid(figure.area, sounding, charted, view)
+        and (is_near_bid(figure.area, sounding, charted, view)
           or figure.area.has(view.place(sounding.at)))
     }
   }
@@ -82,18 +87,18 @@ pub fn settle(charted: Survey, view: View, dots: [Rect]) -> List<Figure> {
   claim hide_nothing(result, charted, view)
   claim are_real(result, charted, view)
 
-  placing.choose(candidates(charted, view), dots, view.frame)
+  placing.choose(bids_of(charted, view), dots, view.frame)
 }
 
 // Every sounding bids for room for the longest number, since its figure may show a neighbor's
 // depth.
-fn candidates(charted: Survey, view: View) -> List<Candidate> {
+fn bids_of(charted: Survey, view: View) -> List<Bid> {
   proved require every sounding in charted.soundings { view.shows(sounding.at) }
   claim result.size == charted.soundings.size
   claim every i, sounding in charted.soundings {
     result[i].at == view.place(sounding.at)
       and result[i].depth == sounding.depth
-      and result[i].area == own_area(sounding, charted, view)
+      and result[i].area == bid_area(sounding, charted, view)
       and view.frame.holds(result[i].area)
   }
 
@@ -101,6 +106,6 @@ fn candidates(charted: Survey, view: View) -> List<Candidate> {
   width = figures.width_for(least, greatest)
   charted.soundings.map(sounding => {
     at = view.place(sounding.at)
-    Candidate { at, area: Rect.around(at, width, figures.height), depth: sounding.depth }
+    Bid { at, area: Rect.around(at, width, figures.height), depth: sounding.depth }
   })
 }

@@ -4,8 +4,9 @@ import ./moves { is_moved }
 import ./paper { Place, Rect, mm }
 import ./units { Depth }
 
-// A sounding's bid for space: where it was taken, and the area that its figure would cover.
-pub data Candidate { at: Place, area: Rect, depth: Depth }
+// A sounding's bid for space: where it was taken, and the area that its figure would cover
+// unless it moved.
+pub data Bid { at: Place, area: Rect, depth: Depth }
 
 // Figures compete if there's less clear space than this between them.
 const clearance = 7 * mm
@@ -21,20 +22,20 @@ pub spec fn compete(a: Rect, b: Rect) -> Bool {
     or b.bottom + clearance <= a.top)
 }
 
-// Whether the figure covers a dot, and `room` is a place that it could move to: in the frame, off
-// every dot, and up to 6 mm away in whole half millimetres.
-spec fn may_step_to(figure: Rect, room: Rect, dots: [Rect], frame: Rect) -> Bool {
-  dots.any(dot => dot.is_nearer(figure, 0))
-    and is_moved(figure, room, 6 * mm)
-    and (room.left - figure.left) % 500 == 0
-    and (room.top - figure.top) % 500 == 0
+// Whether a bid's area covers a dot, and `room` is a place that its figure could move to: in the
+// frame, off every dot, and up to 6 mm away in whole half millimetres.
+spec fn may_step_to(bid_area: Rect, room: Rect, dots: [Rect], frame: Rect) -> Bool {
+  dots.any(dot => dot.is_nearer(bid_area, 0))
+    and is_moved(bid_area, room, 6 * mm)
+    and (room.left - bid_area.left) % 500 == 0
+    and (room.top - bid_area.top) % 500 == 0
     and frame.holds(room)
     and not dots.any(dot => dot.is_nearer(room, 0))
 }
 
-// Whether a figure may have the area. It's only moved to clear a dot.
-spec fn may_have(wanted: Rect, area: Rect, dots: [Rect], frame: Rect) -> Bool {
-  area == wanted or may_step_to(wanted, area, dots, frame)
+// Whether a bid's figure may have the area. It's only moved to clear a dot.
+spec fn may_have(bid_area: Rect, area: Rect, dots: [Rect], frame: Rect) -> Bool {
+  area == bid_area or may_step_to(bid_area, area, dots, frame)
 }
 
 spec fn is_crowded(area: Rect, kept: [Figure]) -> Bool {
@@ -49,88 +50,84 @@ spec fn is_taken(area: Rect, depth: Depth, chosen: [Figure]) -> Bool {
 // Whether a figure that has to step off a dot got one of the places that it could move to, or every
 // one of them is taken.
 pub spec fn had_every_chance(
-  wanted: Rect,
+  bid_area: Rect,
   depth: Depth,
   chosen: [Figure],
   dots: [Rect],
   frame: Rect,
 ) -> Bool {
   any figure in chosen {
-    figure.depth <= depth and may_step_to(wanted, figure.area, dots, frame)
+    figure.depth <= depth and may_step_to(bid_area, figure.area, dots, frame)
   }
     or every room: Rect {
-      if may_step_to(wanted, room, dots, frame) { is_taken(room, depth, chosen) }
+      if may_step_to(bid_area, room, dots, frame) { is_taken(room, depth, chosen) }
     }
 }
 
 // `dots` are the areas of the sites' dots, which a figure steps aside from, within `frame`.
-pub fn choose(candidates: [Candidate], dots: [Rect], frame: Rect) -> List<Figure> {
+pub fn choose(bids: [Bid], dots: [Rect], frame: Rect) -> List<Figure> {
   // Figures never crowd each other.
   claim every j in 0..result.size {
     every i in 0..j { not compete(result[i].area, result[j].area) }
   }
 
   // A sounding only loses its space to a figure that's at least as shallow.
-  claim every candidate in candidates {
+  claim every bid in bids {
     any area: Rect {
-      may_have(candidate.area, area, dots, frame) and is_taken(area, candidate.depth, result)
+      may_have(bid.area, area, dots, frame) and is_taken(area, bid.depth, result)
     }
   }
 
-  claim every candidate in candidates {
-    had_every_chance(candidate.area, candidate.depth, result, dots, frame)
-  }
+  claim every bid in bids { had_every_chance(bid.area, bid.depth, result, dots, frame) }
 
   // No figure is printed over a sounding that's shallower than it says.
   claim every figure in result {
-    every candidate in candidates {
-      if figure.area.has(candidate.at) { figure.depth <= candidate.depth }
+    every bid in bids {
+      if figure.area.has(bid.at) { figure.depth <= bid.depth }
     }
   }
 
-  // Each figure has an area that a sounding bid for.
+  // Each figure is where a sounding bid for it, or has stepped from there to clear a dot.
   claim every figure in result {
-    any candidate in candidates { may_have(candidate.area, figure.area, dots, frame) }
+    any bid in bids { may_have(bid.area, figure.area, dots, frame) }
   }
 
   // Each figure is a real depth, from that place.
   claim every figure in result {
-    any candidate in candidates {
-      candidate.depth == figure.depth
-        and (may_have(candidate.area, figure.area, dots, frame) or figure.area.has(candidate.at))
+    any bid in bids {
+      bid.depth == figure.depth
+        and (may_have(bid.area, figure.area, dots, frame) or figure.area.has(bid.at))
     }
   }
 
-  winners(candidates, dots, frame)
-    .map(winner => Figure { area: winner.area, depth: least_under(winner, candidates) })
+  winners(bids, dots, frame)
+    .map(winner => Figure { area: winner.area, depth: least_under(winner, bids) })
 }
 
 // Gives out the space, shallowest first.
-fn winners(candidates: [Candidate], dots: [Rect], frame: Rect) -> List<Figure> {
+fn winners(bids: [Bid], dots: [Rect], frame: Rect) -> List<Figure> {
   claim every j in 0..result.size {
     every i in 0..j { not compete(result[i].area, result[j].area) }
   }
 
-  claim every candidate in candidates {
+  claim every bid in bids {
     any area: Rect {
-      may_have(candidate.area, area, dots, frame) and is_taken(area, candidate.depth, result)
+      may_have(bid.area, area, dots, frame) and is_taken(area, bid.depth, result)
     }
   }
 
-  claim every candidate in candidates {
-    had_every_chance(candidate.area, candidate.depth, result, dots, frame)
-  }
+  claim every bid in bids { had_every_chance(bid.area, bid.depth, result, dots, frame) }
 
   claim every winner in result {
-    any candidate in candidates {
-      candidate.depth == winner.depth and may_have(candidate.area, winner.area, dots, frame)
+    any bid in bids {
+      bid.depth == winner.depth and may_have(bid.area, winner.area, dots, frame)
     }
   }
 
-  var queue = copy candidates
-  queue.sort_by_int(candidate => candidate.depth)
+  var queue = copy bids
+  queue.sort_by_int(bid => bid.depth)
   var kept = List<Figure>()
-  for at, candidate in queue {
+  for at, bid in queue {
     invariant every winner in kept {
       every i in at..queue.size { winner.depth <= queue[i].depth }
     }
@@ -145,8 +142,8 @@ fn winners(candidates: [Candidate], dots: [Rect], frame: Rect) -> List<Figure> {
       had_every_chance(queue[i].area, queue[i].depth, kept, dots, frame)
     }
 
-    if room_for(candidate.area, kept, dots, frame) is some(area) {
-      kept.push(Figure { area, depth: candidate.depth })
+    if room_for(bid.area, kept, dots, frame) is some(area) {
+      kept.push(Figure { area, depth: bid.depth })
     }
   }
 
@@ -155,17 +152,17 @@ fn winners(candidates: [Candidate], dots: [Rect], frame: Rect) -> List<Figure> {
 
 // A winner can lie over a shallower sounding, which lost to a still shallower one further off.
 // Printing the winner's own depth there would hide it.
-fn least_under(winner: Figure, candidates: [Candidate]) -> Depth {
+fn least_under(winner: Figure, bids: [Bid]) -> Depth {
   claim result <= winner.depth
-  claim every other in candidates {
+  claim every other in bids {
     if winner.area.has(other.at) { result <= other.depth }
   }
 
   claim result == winner.depth
-    or any other in candidates { winner.area.has(other.at) and other.depth == result }
+    or any other in bids { winner.area.has(other.at) and other.depth == result }
 
   var least = winner.depth
-  for other in candidates {
+  for other in bids {
     if winner.area.has(other.at) { least = min(least, other.depth) }
   }
 
@@ -174,51 +171,51 @@ fn least_under(winner: Figure, candidates: [Candidate]) -> Depth {
 
 // Returns where a figure goes, or none if it has lost its space. It stays where it is if it's on no
 // dot, or if no place is clear of them.
-fn room_for(wanted: Rect, kept: [Figure], dots: [Rect], frame: Rect) -> Rect? {
+fn room_for(bid_area: Rect, kept: [Figure], dots: [Rect], frame: Rect) -> Rect? {
   claim if result is some(area) {
-    may_have(wanted, area, dots, frame) and not is_crowded(area, kept)
+    may_have(bid_area, area, dots, frame) and not is_crowded(area, kept)
   }
 
   claim if result is none {
     any area: Rect {
-      may_have(wanted, area, dots, frame) and is_crowded(area, kept)
+      may_have(bid_area, area, dots, frame) and is_crowded(area, kept)
     }
   }
 
   claim every room: Rect {
-    if may_step_to(wanted, room, dots, frame) {
+    if may_step_to(bid_area, room, dots, frame) {
       if result is some(area) {
-        may_step_to(wanted, area, dots, frame)
+        may_step_to(bid_area, area, dots, frame)
       } else {
         is_crowded(room, kept)
       }
     }
   }
 
-  if not is_on_dot(wanted, dots) {
-    return if is_free(wanted, kept) { wanted } else { none }
+  if not is_on_dot(bid_area, dots) {
+    return if is_free(bid_area, kept) { bid_area } else { none }
   }
 
-  rivals = rivals_of(wanted, kept)
-  if is_free(wanted, rivals) and step_aside(wanted, [], dots, frame) is none { return wanted }
+  rivals = rivals_of(bid_area, kept)
+  if is_free(bid_area, rivals) and step_aside(bid_area, [], dots, frame) is none { return bid_area }
 
-  step_aside(wanted, rivals, dots, frame)
+  step_aside(bid_area, rivals, dots, frame)
 }
 
 // Returns the figures that could compete with one that steps aside. A boat at anchor under a dot
 // has every reading try every place, which would be slow against all the figures on the slate.
-fn rivals_of(wanted: Rect, kept: [Figure]) -> List<Figure> {
+fn rivals_of(bid_area: Rect, kept: [Figure]) -> List<Figure> {
   claim every room: Rect {
-    if is_moved(wanted, room, 6 * mm) { is_crowded(room, result) == is_crowded(room, kept) }
+    if is_moved(bid_area, room, 6 * mm) { is_crowded(room, result) == is_crowded(room, kept) }
   }
 
   prove every room: Rect {
-    if is_moved(wanted, room, 6 * mm) {
-      (room.left - wanted.left).abs() <= 6 * mm and (room.top - wanted.top).abs() <= 6 * mm
+    if is_moved(bid_area, room, 6 * mm) {
+      (room.left - bid_area.left).abs() <= 6 * mm and (room.top - bid_area.top).abs() <= 6 * mm
     }
   }
 
-  kept.filter(figure => figure.area.is_nearer(wanted, clearance + longest_step))
+  kept.filter(figure => figure.area.is_nearer(bid_area, clearance + longest_step))
 }
 
 fn is_free(area: Rect, kept: [Figure]) -> Bool {
@@ -227,32 +224,32 @@ fn is_free(area: Rect, kept: [Figure]) -> Bool {
   not kept.any(figure => figure.area.is_nearer(area, clearance))
 }
 
-fn is_on_dot(figure: Rect, dots: [Rect]) -> Bool { dots.any(dot => dot.is_nearer(figure, 0)) }
+fn is_on_dot(area: Rect, dots: [Rect]) -> Bool { dots.any(dot => dot.is_nearer(area, 0)) }
 
 // Moves a figure off the dots that it covers, to the nearest place that's free. A site is often on
 // the shallowest spot, and a diver needs both.
-fn step_aside(figure: Rect, kept: [Figure], dots: [Rect], frame: Rect) -> Rect? {
-  proved require is_on_dot(figure, dots)
+fn step_aside(bid_area: Rect, kept: [Figure], dots: [Rect], frame: Rect) -> Rect? {
+  proved require is_on_dot(bid_area, dots)
   claim if result is some(room) {
-    may_step_to(figure, room, dots, frame) and not is_crowded(room, kept)
+    may_step_to(bid_area, room, dots, frame) and not is_crowded(room, kept)
   }
 
   claim if result is none {
     every room: Rect {
-      if may_step_to(figure, room, dots, frame) { is_crowded(room, kept) }
+      if may_step_to(bid_area, room, dots, frame) { is_crowded(room, kept) }
     }
   }
 
-  in_reach = dots.filter(dot => dot.is_nearer(figure, longest_step))
+  in_reach = dots.filter(dot => dot.is_nearer(bid_area, longest_step))
   for step in steps {
-    room = figure.moved(step)
+    room = bid_area.moved(step)
     if is_free(room, kept) and frame.holds(room) and not is_on_dot(room, in_reach) { return room }
   }
 
   prove every room: Rect {
-    if may_step_to(figure, room, dots, frame) { is_crowded(room, kept) }
+    if may_step_to(bid_area, room, dots, frame) { is_crowded(room, kept) }
   } by {
-    steps_are_complete((room.left - figure.left) / 500, (room.top - figure.top) / 500)
+    steps_are_complete((room.left - bid_area.left) / 500, (room.top - bid_area.top) / 500)
   }
 
   none

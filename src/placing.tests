@@ -2,12 +2,12 @@ const frame = Rect { left: -50 * mm, top: -50 * mm, right: 50 * mm, bottom: 50 *
 
 // Each is a distance in millimetres from the slate's left edge, and a depth.
 fn in_a_row(rows: [(Int, Depth)]) -> List<(Int, Int)> {
-  candidates = rows.map(((x, depth)) => {
+  bids = rows.map(((x, depth)) => {
     at = Place { x: x * mm, y: 0 }
-    Candidate { at, area: Rect.around(at, 6 * mm, 3 * mm), depth }
+    Bid { at, area: Rect.around(at, 6 * mm, 3 * mm), depth }
   })
 
-  choose(candidates, [], frame).map(figure => (figure.area.centre().x / mm, figure.depth))
+  choose(bids, [], frame).map(figure => (figure.area.centre().x / mm, figure.depth))
 }
 
 test "the shallowest wins, wherever it comes in the list" {
@@ -33,19 +33,19 @@ test "a figure only moves if it's on a dot" {
   at = Place { x: 0, y: 0 }
   area = Rect.around(at, 6 * mm, 3 * mm)
   dot = Rect.around(Place { x: 4300, y: 0 }, 2600, 2600)
-  expect choose([Candidate { at, area, depth: 0 }], [dot], frame) == [Figure { area, depth: 0 }]
+  expect choose([Bid { at, area, depth: 0 }], [dot], frame) == [Figure { area, depth: 0 }]
 }
 
 // Returns the centre of the figure for a head at the origin, which is under a dot. The others are
 // the places of figures that are just as shallow, and come first.
 fn beside(others: [(Int, Int)], dot_size: Int = 2600) -> (Int, Int)? {
-  candidates = (others + [(0, 0)]).map(((x, y)) => {
+  bids = (others + [(0, 0)]).map(((x, y)) => {
     at = Place { x, y }
-    Candidate { at, area: Rect.around(at, 6 * mm, 3 * mm), depth: 2500 }
+    Bid { at, area: Rect.around(at, 6 * mm, 3 * mm), depth: 2500 }
   })
 
   dot = Rect.around(Place { x: 0, y: 0 }, dot_size, dot_size)
-  centre = (try choose(candidates, [dot], frame).get(others.size)).area.centre()
+  centre = (try choose(bids, [dot], frame).get(others.size)).area.centre()
   (centre.x, centre.y)
 }
 
