@@ -197,7 +197,7 @@ fn room_for(bid_area: Rect, kept: [Figure], dots: [Rect], frame: Rect) -> Rect? 
   }
 
   rivals = rivals_of(bid_area, kept)
-  if is_free(bid_area, rivals) and step_aside(bid_area, [], dots, frame) is none { return bid_area }
+  if is_free(bid_area, rivals) and not can_clear_dots(bid_area, dots, frame) { return bid_area }
 
   step_aside(bid_area, rivals, dots, frame)
 }
@@ -225,6 +225,27 @@ fn is_free(area: Rect, kept: [Figure]) -> Bool {
 }
 
 fn is_on_dot(area: Rect, dots: [Rect]) -> Bool { dots.any(dot => dot.is_nearer(area, 0)) }
+
+// Whether a figure would have any place to step to, if it had the slate to itself.
+fn can_clear_dots(bid_area: Rect, dots: [Rect], frame: Rect) -> Bool {
+  proved require is_on_dot(bid_area, dots)
+  claim result == any room: Rect { may_step_to(bid_area, room, dots, frame) }
+
+  in_reach = dots.filter(dot => dot.is_nearer(bid_area, longest_step))
+  for step in steps {
+    room = bid_area.moved(step)
+    if frame.holds(room) and not is_on_dot(room, in_reach) {
+      prove may_step_to(bid_area, room, dots, frame)
+      return true
+    }
+  }
+
+  prove every room: Rect { not may_step_to(bid_area, room, dots, frame) } by {
+    steps_are_complete((room.left - bid_area.left) / 500, (room.top - bid_area.top) / 500)
+  }
+
+  false
+}
 
 // Moves a figure off the dots that it covers, to the nearest place that's free. A site is often on
 // the shallowest spot, and a diver needs both.
