@@ -73,25 +73,27 @@ pub fn place(
   claim if succeeds { are_lettered(result, dots, figures, frame) }
 
   scene = Scene { dots, figures, frame }
-  scene.letter_in_turn(hides_shoal) catch Crowded(_) {
+  scene.letter_in_turn([:off_shoals, :clear_leaders, :any_room], hides_shoal) catch Crowded(_) {
     // A letter that kept off a shoal may have taken the only room for a later one.
-    scene.move_off_shoals(scene.letter_in_turn(_ => false), hides_shoal)
+    placed = scene.letter_in_turn([:clear_leaders, :any_room], hides_shoal)
+    scene.move_off_shoals(placed, hides_shoal)
   }
 }
 
 // What the letters have to fit around.
 data Scene { dots: [Place], figures: [Rect], frame: Rect }
 
-fn Scene.letter_in_turn(self, hides_shoal: fn(Rect) -> Bool) -> List<Mark> {
+// What a letter asks of its room, besides covering nothing else. Each asks less than the one
+// before, so room that's off shoals has clear leaders too.
+type Demand = off_shoals | clear_leaders | any_room
+
+fn Scene.letter_in_turn(self, demands: [Demand], hides_shoal: fn(Rect) -> Bool) -> List<Mark> {
   claim if succeeds { are_lettered(result, @dots, @figures, @frame) }
 
   var placed = List<Mark>()
   for index, at in @dots {
     letter = sites.letter(index)
-    badge = @clear_room(at, letter, placed, hides_shoal)
-      else @clear_room(at, letter, placed, _ => false)
-      else @room(at, letter, placed, _ => true)
-      else fail Crowded {}
+    badge = @room(at, letter, placed, demands, hides_shoal) else fail Crowded {}
     placed.push(Mark { at, letter, badge })
   }
 
@@ -115,7 +117,7 @@ fn Scene.move_off_shoals(
       mark = placed[index]
       if not hides_shoal(mark.badge) { continue }
       others = placed[..index] + placed[index + 1..]
-      if @clear_room(mark.at, mark.letter, others, hides_shoal) is some(room) {
+      if @room(mark.at, mark.letter, others, [:off_shoals], hides_shoal) is some(room) {
         placed[index].badge = room
         is_settled = false
       }
@@ -125,31 +127,40 @@ fn Scene.move_off_shoals(
   placed
 }
 
-// Returns the nearest room for a letter that hides no shoal, has a clear leader and blocks no
-// other.
-fn Scene.clear_room(
+// Returns the nearest room for a letter that covers nothing else, by the first of the demands that
+// can be met.
+fn Scene.room(
   self,
   at: Place,
   letter: Str,
   others: [Mark],
+  demands: [Demand],
   hides_shoal: fn(Rect) -> Bool,
 ) -> Rect? {
-  @room(at, letter, others, room => {
-    not hides_shoal(room)
-      and Mark { at, letter, badge: room }.is_clear(@dots, @figures, others)
-      and not others.any(other => other.leader_touches(room))
-  })
-}
-
-// Returns the nearest room for a letter that covers nothing else, and suits.
-fn Scene.room(self, at: Place, letter: Str, others: [Mark], suits: fn(Rect) -> Bool) -> Rect? {
   claim if result is some(room) {
     @frame.holds(room) and every figure in @figures { not figure.is_nearer(room, 0) }
   }
 
-  wanted = Rect.around(at, badge_font_size * (letter.size * 95 + 30) / 100, 4 * mm)
+  on_dot = Rect.around(at, badge_font_size * (letter.size * 95 + 30) / 100, 4 * mm)
   taken = @dots.map(dot_area) + @figures + others.map(other => other.badge)
-  nearest_room(wanted, taken, @frame, suits)
+  for demand in demands {
+    found = nearest_room(on_dot, taken, @frame, badge => match demand {
+      :off_shoals =>
+        not hides_shoal(badge) and @keeps_leaders_clear(Mark { at, letter, badge }, others)
+      :clear_leaders => @keeps_leaders_clear(Mark { at, letter, badge }, others)
+      :any_room => true
+    })
+
+    if found is not none { return found }
+  }
+
+  none
+}
+
+// Whether the mark has a clear leader, and blocks no other.
+fn Scene.keeps_leaders_clear(self, mark: Mark, others: [Mark]) -> Bool {
+  mark.is_clear(@dots, @figures, others)
+    and not others.any(other => other.leader_touches(mark.badge))
 }
 
 const longest_move = 25 * mm
