@@ -1,22 +1,22 @@
 // These tests run the real main on a simulated machine.
 import server/scenarios { CommandResult, check_all_or_nothing, read_file, run_command, write_file }
 
-const tides = """
-  time,height
-  2027-01-05T08:00:00+10:00,1.0
-  2027-01-05T10:00:00+10:00,2.0
-  """
+// In these tests, a row of tides or of readings begins with its day in January 2027.
+const rising_tide: List<Text> = ["05T08:00:00+10:00,1.0", "05T10:00:00+10:00,2.0"]
+const steady_tide: List<Text> = ["05T10:00:00Z,1.0", "05T11:00:00Z,1.0"]
 
-// The corners of a square about 22 m wide, and a reading from before the tide table and one after.
-const readings = """
-  time,latitude,longitude,depth
-  2027-01-04T21:59:59Z,0.0001,0.0001,0.1
-  2027-01-04T22:00:00Z,0.0000,0.0000,4.0
-  2027-01-04T23:00:00Z,0.0000,0.0002,4.5
-  2027-01-04T23:30:00Z,0.0002,0.0002,10.75
-  2027-01-05T00:00:00Z,0.0002,0.0000,11.0
-  2027-01-05T00:00:01Z,0.0001,0.0001,0.1
-  """
+// Its last two rows are 12 hours apart, and the tide between them is a guess.
+const guessed_tide: List<Text> = rising_tide + ["05T12:00:00Z,0.5"]
+
+// The corners of a square about 22 m wide, and a reading from before the rising tide and one after.
+const square: List<Text> = [
+  "04T21:59:59Z,0.0001,0.0001,0.1",
+  "04T22:00:00Z,0.0000,0.0000,4.0",
+  "04T23:00:00Z,0.0000,0.0002,4.5",
+  "04T23:30:00Z,0.0002,0.0002,10.75",
+  "05T00:00:00Z,0.0002,0.0000,11.0",
+  "05T00:00:01Z,0.0001,0.0001,0.1",
+]
 
 const dive_sites = """
   name,latitude,longitude
@@ -24,15 +24,28 @@ const dive_sites = """
   "Nooks & <Crannies>",0.0002,0.0001
   """
 
-const header = "time,latitude,longitude,depth\n"
+const header = "time,latitude,longitude,depth"
 
+// The scene starts with the square on a rising tide, and two sites.
 fn with_tool(scene: fn()) {
-  scenarios.run(
-    main,
-    autostart: false,
-    files: [("readings", readings), ("tides", tides), ("sites", dive_sites)],
-    scene,
-  )
+  scenarios.run(main, autostart: false, files: [("sites", dive_sites)], () => {
+    write_survey(rising_tide, square)
+    scene()
+  })
+}
+
+fn write_survey(tides: [Text], readings: [Text], columns: Str = header) {
+  write_file("tides", csv_text("time,height", tides.map(row => "2027-01-{row}")))
+  write_file("readings", csv_text(columns, readings.map(row => "2027-01-{row}")))
+}
+
+// Each row is a name, a latitude and a longitude.
+fn write_sites(rows: [Text], file: Str = "sites") {
+  write_file(file, csv_text("name,lat,lon", rows))
+}
+
+fn csv_text(columns: Str, rows: [Text]) -> Text {
+  "{columns}\n" + rows.map(row => "{row}\n").join("")
 }
 
 fn chart(options: Str = "") -> CommandResult { run_command("readings --tides tides {options}") }
@@ -56,7 +69,7 @@ test "readings outside the tide table are left out and counted" with scenarios {
 test "a reading in a hole of days is left out, and isn't called a guess" with scenarios {
   with_tool(() => {
     without_hole = chart().stdout
-    write_file("tides", "{tides}\n2027-01-09T10:00:00+10:00,2.0")
+    write_survey(rising_tide + ["09T10:00:00+10:00,2.0"], square)
     expect chart().stderr.contains("(2027-01-04T22:00:00Z to 2027-01-09T00:00:00Z): 2\n")
     expect not chart().stderr.contains("guess")
     expect chart().stdout == without_hole
@@ -75,34 +88,25 @@ test "headings may be short, in any case and in any order" with scenarios {
 
 test "a bad reading is refused, with its line" with scenarios {
   (row, message) = each(
-    (
-      "2027-01-04T22:00:00,0,0,4",
-      "time: must be a date and time, such as 2026-01-02T03:04:05Z, on line 8",
-    ),
-    ("2027-01-04T22:00:00Z,91,0,4", "latitude: must be from -90 to 90 degrees, on line 8"),
-    ("2027-01-04T22:00:00Z,0,NaN,4", "longitude: must be from -180 to 180 degrees, on line 8"),
-    ("2027-01-04T22:00:00Z,0,0,-4", "depth: must be from 0 to 11,000 metres, on line 8"),
-    ("2027-01-04T22:00:00Z,0,0,", "depth: is empty, but must be a number, on line 8"),
-    (
-      "2027-01-04T22:00:00Z,0,0",
-      "a row has a different number of cells than the header, on line 8",
-    ),
-    (
-      "2027-01-04T22:00:00Z,5,5,4",
-      "line 8: the position is over 100 km from the middle of the survey",
-    ),
+    ("04T22:00:00,0,0,4", "time: must be a date and time, such as 2026-01-02T03:04:05Z, on line 8"),
+    ("04T22:00:00Z,91,0,4", "latitude: must be from -90 to 90 degrees, on line 8"),
+    ("04T22:00:00Z,0,NaN,4", "longitude: must be from -180 to 180 degrees, on line 8"),
+    ("04T22:00:00Z,0,0,-4", "depth: must be from 0 to 11,000 metres, on line 8"),
+    ("04T22:00:00Z,0,0,", "depth: is empty, but must be a number, on line 8"),
+    ("04T22:00:00Z,0,0", "a row has a different number of cells than the header, on line 8"),
+    ("04T22:00:00Z,5,5,4", "line 8: the position is over 100 km from the middle of the survey"),
   )
   with_tool(() => {
-    write_file("readings", "{readings}\n{row}\n")
+    write_survey(rising_tide, square + [row])
     expect chart() == refusal(1, "readings: {message}")
   })
 }
 
 test "there has to be something to chart" with scenarios {
   with_tool(() => {
-    write_file("readings", header)
+    write_survey(rising_tide, [])
     expect chart() == refusal(1, "readings: there are no readings")
-    write_file("readings", "{header}2031-01-01T00:00:00Z,0,0,4\n2021-01-01T00:00:00Z,0,0,4")
+    write_file("readings", "{header}\n2031-01-01T00:00:00Z,0,0,4\n2021-01-01T00:00:00Z,0,0,4")
     expect chart()
       == refusal(1, "readings: nothing to chart: 2 readings, all outside the tide table's times")
   })
@@ -110,7 +114,7 @@ test "there has to be something to chart" with scenarios {
 
 test "a bad tide table is refused" with scenarios {
   with_tool(() => {
-    write_file("tides", "{tides}\n2027-01-05T00:00:00Z,2.1")
+    write_survey(rising_tide + ["05T00:00:00Z,2.1"], square)
     expect chart() == refusal(1, "tides: there are two different heights for 2027-01-05T00:00:00Z")
     write_file("tides", "")
     expect chart() == refusal(1, "tides: a tide table needs at least two different times")
@@ -143,6 +147,7 @@ test "the chart is printed or saved, at the slate's size" with scenarios {
 
 test "the chart never replaces an input" with scenarios {
   with_tool(() => {
+    tides = read_file("tides")
     expect chart("-o ./tides") == refusal(2, "--out would overwrite tides")
     expect read_file("tides") == tides
     expect chart("--sites sites -o sites") == refusal(2, "--out would overwrite sites")
@@ -159,7 +164,7 @@ test "whatever fails, the saved chart is the old one or the new one" with scenar
 
 test "a shallow reading between deep ones gets the figure, corrected for the tide" with scenarios {
   with_tool(() => {
-    write_file("readings", "{readings}\n2027-01-04T23:00:00Z,0.0002,0.000199,2.29")
+    write_survey(rising_tide, square + ["04T23:00:00Z,0.0002,0.000199,2.29"])
     drawn = chart().stdout
     expect drawn.contains(">0.7</text>") and drawn.count(">9.0</text>") == 1
     expect not drawn.contains(">-")  // The shallower readings are outside the tide table.
@@ -175,16 +180,16 @@ test "the report gives the sites and the legs between them" with scenarios {
       "Leg   Out   Back  Distance",
       "A-B   007°  187°      22 m",
     ]
-    write_file("sites", "name,lat,lon\n\"Two\nlines\",0,0\n")
+    write_sites(["\"Two\nlines\",0,0"])
     expect chart("--sites sites").stderr.ends_with("Site A: Two lines\n")
-    write_file("sites", "name,lat,lon\n ,0,0\n")
+    write_sites([" ,0,0"])
     expect chart("--sites sites") == refusal(1, "sites: name: can't be blank, on line 2")
   })
 }
 
 test "a site on the shallowest reading doesn't cost it its figure" with scenarios {
   with_tool(() => {
-    write_file("readings", "{readings}\n2027-01-04T23:00:00Z,0.0002,0.0001,2.29")
+    write_survey(rising_tide, square + ["04T23:00:00Z,0.0002,0.0001,2.29"])
     drawn = chart("--sites sites").stdout
     expect drawn.contains(">0.7</text>")
       and drawn.contains(">A</text>")
@@ -194,7 +199,7 @@ test "a site on the shallowest reading doesn't cost it its figure" with scenario
 
 test "a site that's far from the survey is refused" with scenarios {
   with_tool(() => {
-    write_file("sites", "name,lat,lon\nTypo,0,10\n")
+    write_sites(["Typo,0,10"])
     expect chart("--sites sites")
       == refusal(1, "the site on line 2 is over 100 km from the middle of the survey")
   })
@@ -219,18 +224,18 @@ test "the legend has the title, the settings, the sites and the legs" with scena
   })
 }
 
-fn sites_in_a_line(count: Int) -> Text {
-  "name,lat,lon\n" + List.filled_by(count, i => "Site {i},0,{F64(i) * 0.0001}\n").join("")
+fn sites_in_a_line(count: Int) -> List<Text> {
+  List.filled_by(count, i => "Site {i},0,{F64(i) * 0.0001}")
 }
 
 test "the slate lists every leg, or each site to the next, or is refused as too small"
     with scenarios {
   with_tool(() => {
-    write_file("sites", sites_in_a_line(5))
+    write_sites(sites_in_a_line(5))
     expect chart("--sites sites").stdout.count("090°  270°") == 10
     expect not chart("--sites sites").stderr.contains("only has room")
 
-    write_file("sites", sites_in_a_line(9))
+    write_sites(sites_in_a_line(9))
     result = chart("--sites sites")
     expect result.stdout.count("090°  270°") == 8 and result.stdout.contains(">H-I ")
     expect result.stderr.count("090°  270°") == 36 and result.stderr.contains("only has room")
@@ -244,15 +249,14 @@ test "the slate lists every leg, or each site to the next, or is refused as too 
 
 test "what fits a square slate fits a taller one" with scenarios {
   with_tool(() => {
-    write_file("sites", sites_in_a_line(3))
+    write_sites(sites_in_a_line(3))
     expect chart("--sites sites --slate {each("90x90", "90x120")}").exit_code == 0
   })
 }
 
 test "a tide table that has lost a high water gets a warning" with scenarios {
   with_tool(() => {
-    rows = ["04T10:36Z,3", "04T16:48Z,0.5", "05T05:12Z,0.6", "05T11:24Z,3"]
-    write_file("tides", "time,height\n" + rows.map(row => "2027-01-{row}\n").join(""))
+    write_survey(["04T10:36Z,3", "04T16:48Z,0.5", "05T05:12Z,0.6", "05T11:24Z,3"], square)
     expect chart().stderr.contains("Warning: the tide is a guess for 6 readings")
   })
 }
@@ -267,8 +271,11 @@ test "a site isn't lost for being taken as the header" with scenarios {
 
 test "other columns may share a name, and an empty row may be of any length" with scenarios {
   row = "2027-01-04T22:00:00Z,0,0,4"
-  text =
-    each("time,lat,lon,depth,unit,unit\n{row},m,C\n", "{header}{row}\n \n", ",,,\n{header}{row}")
+  text = each(
+    "time,lat,lon,depth,unit,unit\n{row},m,C\n",
+    "{header}\n{row}\n \n",
+    ",,,\n{header}\n{row}",
+  )
   with_tool(() => {
     write_file("readings", text)
     expect chart().stderr.contains("Corrected: 1, from 3 to 3 m deep")
@@ -283,29 +290,19 @@ test "contours with no label among them get a warning" with scenarios {
   })
 }
 
-const without_the_5th = """
-  time,height
-  2027-01-04T10:00:00Z,1.0
-  2027-01-04T11:00:00Z,2.0
-  2027-01-06T10:00:00Z,0.5
-  2027-01-06T11:00:00Z,1.5
-  """
-
-// Each row is a reading from January 2027, and begins with its day.
-fn chart_january(tide_table: Str, rows: [Str]) -> CommandResult {
-  write_file("tides", tide_table)
-  write_file("readings", header + rows.map(row => "2027-01-{row}\n").join(""))
-  chart()
-}
+const without_the_5th: List<Text> = [
+  "04T10:00:00Z,1.0", "04T11:00:00Z,2.0", "06T10:00:00Z,0.5", "06T11:00:00Z,1.5",
+]
 
 test "a survey from a day that the tide table skips gets no chart" with scenarios {
-  rows = [
+  readings: List<Text> = [
     "05T10:30:00Z,-16.765,146.262,4.0",
     "05T10:31:00Z,-16.7651,146.2621,6.0",
     "05T10:32:00Z,-16.765,146.2622,8.0",
   ]
   with_tool(() => {
-    expect chart_january(without_the_5th, rows)
+    write_survey(without_the_5th, readings)
+    expect chart()
       == refusal(1, "readings: nothing to chart: 3 readings, all outside the tide table's times")
   })
 }
@@ -319,7 +316,7 @@ fn tide_lines(result: CommandResult) -> List<Str> {
 
 test "readings in a hole are counted with those after the table, and on a line of their own"
     with scenarios {
-  rows = [
+  readings: List<Text> = [
     "04T10:30:00Z,-16.765,146.262,6.5",
     "05T10:30:00Z,-16.7651,146.2621,30.0",
     "05T10:31:00Z,-16.765,146.2622,1.0",
@@ -327,7 +324,8 @@ test "readings in a hole are counted with those after the table, and on a line o
     "06T12:00:00Z,-16.7652,146.2622,2.0",
   ]
   with_tool(() => {
-    expect tide_lines(chart_january(without_the_5th, rows)) == [
+    write_survey(without_the_5th, readings)
+    expect tide_lines(chart()) == [
       "Left out, outside the tide table (2027-01-04T10:00:00Z to 2027-01-06T11:00:00Z): 3",
       "Of those, in a hole in the table (2027-01-04T11:00:00Z to 2027-01-06T10:00:00Z): 2",
       "Corrected: 2, from 5 to 8 m deep",
@@ -336,7 +334,7 @@ test "readings in a hole are counted with those after the table, and on a line o
 }
 
 test "a hole leaves out all but its ends, and a far reading in it isn't refused" with scenarios {
-  rows = [
+  readings: List<Text> = [
     "04T11:00:00Z,-16.765,146.262,6.0",
     "04T11:00:01Z,-16.7651,146.2621,1.0",
     "05T12:00:00Z,10.0,20.0,5.0",
@@ -344,7 +342,8 @@ test "a hole leaves out all but its ends, and a far reading in it isn't refused"
     "06T10:00:00Z,-16.7652,146.2622,7.5",
   ]
   with_tool(() => {
-    expect tide_lines(chart_january(without_the_5th, rows)) == [
+    write_survey(without_the_5th, readings)
+    expect tide_lines(chart()) == [
       "Left out, outside the tide table (2027-01-04T10:00:00Z to 2027-01-06T11:00:00Z): 3",
       "Of those, in a hole in the table (2027-01-04T11:00:00Z to 2027-01-06T10:00:00Z): 3",
       "Corrected: 2, from 4 to 7 m deep",
@@ -353,17 +352,14 @@ test "a hole leaves out all but its ends, and a far reading in it isn't refused"
 }
 
 test "rows exactly 18 hours apart have no hole between them" with scenarios {
-  tide_table = """
-    time,height
-    2027-01-04T00:00:00Z,0.0
-    2027-01-04T18:00:00Z,1.2
-    """
-  rows = [
+  tides: List<Text> = ["04T00:00:00Z,0.0", "04T18:00:00Z,1.2"]
+  readings: List<Text> = [
     "04T03:00:00Z,-16.765,146.262,3.1",
     "04T09:00:00Z,-16.7651,146.2621,5.6",
   ]
   with_tool(() => {
-    expect tide_lines(chart_january(tide_table, rows)) == [
+    write_survey(tides, readings)
+    expect tide_lines(chart()) == [
       "Left out, outside the tide table (2027-01-04T00:00:00Z to 2027-01-04T18:00:00Z): 0",
       "Corrected: 2, from 3 to 5 m deep",
     ]
@@ -371,14 +367,10 @@ test "rows exactly 18 hours apart have no hole between them" with scenarios {
 }
 
 test "each hole that has readings gets a line, in time order" with scenarios {
-  tide_table = """
-    time,height
-    2027-01-08T00:00:00Z,1.0
-    2027-01-04T00:00:00Z,0.0
-    2027-01-06T00:00:00Z,0.4
-    2027-01-04T18:00:01Z,1.2
-    """
-  rows = [
+  tides: List<Text> = [
+    "08T00:00:00Z,1.0", "04T00:00:00Z,0.0", "06T00:00:00Z,0.4", "04T18:00:01Z,1.2",
+  ]
+  readings: List<Text> = [
     "07T09:00:00Z,-16.765,146.262,2.0",
     "07T09:01:00Z,-16.7651,146.2621,3.0",
     "04T09:00:00Z,-16.765,146.2622,5.6",
@@ -386,7 +378,8 @@ test "each hole that has readings gets a line, in time order" with scenarios {
     "08T00:00:00Z,-16.7652,146.2622,10.0",
   ]
   with_tool(() => {
-    expect tide_lines(chart_january(tide_table, rows)) == [
+    write_survey(tides, readings)
+    expect tide_lines(chart()) == [
       "Left out, outside the tide table (2027-01-04T00:00:00Z to 2027-01-08T00:00:00Z): 3",
       "Of those, in a hole in the table (2027-01-04T00:00:00Z to 2027-01-04T18:00:01Z): 1",
       "Of those, in a hole in the table (2027-01-06T00:00:00Z to 2027-01-08T00:00:00Z): 2",
@@ -396,22 +389,19 @@ test "each hole that has readings gets a line, in time order" with scenarios {
 }
 
 test "the warning of a guess counts only readings that are kept" with scenarios {
-  tide_table = """
-    time,height
-    2027-01-04T06:00:00Z,0.5
-    2027-01-04T07:00:00Z,1.0
-    2027-01-04T13:00:00Z,2.2
-    2027-01-04T14:00:00Z,1.8
-    2027-01-06T10:00:00Z,0.5
-    """
-  rows = [
+  tides: List<Text> = [
+    "04T06:00:00Z,0.5", "04T07:00:00Z,1.0", "04T13:00:00Z,2.2", "04T14:00:00Z,1.8",
+    "06T10:00:00Z,0.5",
+  ]
+  readings: List<Text> = [
     "04T06:30:00Z,-16.765,146.262,4.75",
     "04T10:00:00Z,-16.7651,146.2621,8.6",
     "05T10:00:00Z,-16.765,146.2622,1.0",
     "05T10:01:00Z,-16.7652,146.262,20.0",
   ]
   with_tool(() => {
-    expect tide_lines(chart_january(tide_table, rows)) == [
+    write_survey(tides, readings)
+    expect tide_lines(chart()) == [
       "Left out, outside the tide table (2027-01-04T06:00:00Z to 2027-01-06T10:00:00Z): 2",
       "Of those, in a hole in the table (2027-01-04T14:00:00Z to 2027-01-06T10:00:00Z): 2",
       "Corrected: 2, from 4 to 7 m deep",
@@ -431,12 +421,12 @@ test "the slate says that the tide is guessed exactly when the report does" with
     ("04T23:00:00Z", true),
     ("05T17:00:00Z", false),
   )
-  rows = [
+  tides: List<Text> = [
     "04T06:00Z,0.5", "04T07:00Z,1", "04T13:00Z,2.2", "04T14:00Z,1.8", "05T08:00Z,1", "06T02:01Z,2",
   ]
-  tide_table = "time,height\n" + rows.map(row => "2027-01-{row}\n").join("")
   with_tool(() => {
-    result = chart_january(tide_table, ["04T06:30:00Z,0,0,4", "{time},0,0.0001,5"])
+    write_survey(tides, ["04T06:30:00Z,0,0,4", "{time},0,0.0001,5"])
+    result = chart()
     expect result.exit_code == 0
     expect result.stderr.contains("the tide is a guess") == is_guess
     expect result.stdout.contains(">Tide partly guessed<") == is_guess
@@ -447,7 +437,7 @@ test "on any slate, the guess is noted just under the water level" with scenario
   slate = each("200x150", "100x150", "300x70", "90x120")
   (level, words) = each(("0", "Metres below datum"), ("-99.999", "Metres at a -99.999 m tide"))
   with_tool(() => {
-    write_file("tides", "{tides}\n2027-01-05T16:00:00+10:00,0.5")
+    write_survey(rising_tide + ["05T16:00:00+10:00,0.5"], square)
     drawn = chart("--sites sites --slate {slate} --level {level}").stdout
 
     // Each of the legend's paragraphs is one line of the SVG.
@@ -455,14 +445,6 @@ test "on any slate, the guess is noted just under the water level" with scenario
     expect paragraph.split_text("</text>").filter_map(text => text.cut('>').1)
       == [words, "Tide partly guessed", "Contours every 2 m"]
   })
-}
-
-const steady_tide = "time,height\n2027-01-05T10:00:00Z,1.0\n2027-01-05T11:00:00Z,1.0\n"
-
-// Each row is a reading from 5 January 2027, and begins with its time of day.
-fn write_log(rows: [Text]) {
-  write_file("tides", steady_tide)
-  write_file("readings", header + rows.map(row => "2027-01-05T{row}\n").join(""))
 }
 
 // It has no bottom on line 3, and spikes on lines 4 and 7.
@@ -474,13 +456,13 @@ fn noisy_track() -> List<Text> {
 fn track_over(metres: Str) -> List<Text> {
   depths = metres.words().list()
   List.filled_by(depths.size, i => {
-    "10:0{i / 12}:{(i % 12 * 5).zero_pad(2)}Z,-16.765,146.{2620 + i},{depths[i]}"
+    "05T10:0{i / 12}:{(i % 12 * 5).zero_pad(2)}Z,-16.765,146.{2620 + i},{depths[i]}"
   })
 }
 
 test "the draft is added to every depth" with scenarios {
   with_tool(() => {
-    write_log(noisy_track())
+    write_survey(steady_tide, noisy_track())
     expect chart("--draft 0.4").stderr
       .contains("): 0\nCorrected: 16, from -0.6 to 23.4 m deep\nRepeats")
     expect chart("--draft 0") == chart()
@@ -490,8 +472,10 @@ test "the draft is added to every depth" with scenarios {
 
 test "the greatest depth can have the greatest draft, tide and level" with scenarios {
   with_tool(() => {
-    write_log(["10:00:00Z,0,0,11000", "10:00:00Z,0,0.0001,11000", "11:00:00Z,0.0001,0,0"])
-    write_file("tides", "time,height\n2027-01-05T10:00:00Z,-100\n2027-01-05T11:00:00Z,100\n")
+    write_survey(
+      ["05T10:00:00Z,-100", "05T11:00:00Z,100"],
+      ["05T10:00:00Z,0,0,11000", "05T10:00:00Z,0,0.0001,11000", "05T11:00:00Z,0.0001,0,0"],
+    )
     expect chart("--draft 10 --level 100 --interval 1000").stderr
       .contains("from 10 to 11210 m deep")
   })
@@ -500,18 +484,18 @@ test "the greatest depth can have the greatest draft, tide and level" with scena
 test "cleaning drops readings with no fix or no bottom, after those outside the tide table"
     with scenarios {
   with_tool(() => {
-    write_log([
-      "10:00:00Z,-16.765,146.262,8",
-      "10:01:00Z,0,0,8",
-      "10:02:00Z,,,",
-      "10:03:00Z,91,146.2621,8",
-      "10:04:00Z,-16.765,146.2622,0",
-      "10:05:00Z,-16.765,146.2623,",
-      "10:06:00Z,-16.765,146.2624,NaN",
-      "10:07:00Z,-16.765,146.2625,-1",
-      "10:08:00Z,-16.765,146.2626,200.001",
-      "10:09:00Z,-16.765,146.2627,200",
-      "11:00:01Z,0,0,",
+    write_survey(steady_tide, [
+      "05T10:00:00Z,-16.765,146.262,8",
+      "05T10:01:00Z,0,0,8",
+      "05T10:02:00Z,,,",
+      "05T10:03:00Z,91,146.2621,8",
+      "05T10:04:00Z,-16.765,146.2622,0",
+      "05T10:05:00Z,-16.765,146.2623,",
+      "05T10:06:00Z,-16.765,146.2624,NaN",
+      "05T10:07:00Z,-16.765,146.2625,-1",
+      "05T10:08:00Z,-16.765,146.2626,200.001",
+      "05T10:09:00Z,-16.765,146.2627,200",
+      "05T11:00:01Z,0,0,",
     ])
     expect chart("--clean").stderr.starts_with("Readings: 11\n")
     expect tide_lines(chart("--clean")) == [
@@ -527,26 +511,31 @@ test "cleaning drops readings with no fix or no bottom, after those outside the 
 
 test "a bad time or a broken row stops a cleaning run like any other" with scenarios {
   with_tool(() => {
-    write_log(["10:00:00Z,1,1,4", each("10:00:05,1,1,4", "10:00:05Z,1,1", "10:00:05Z,1,1,\"4")])
+    write_survey(steady_tide, [
+      "05T10:00:00Z,1,1,4",
+      each("05T10:00:05,1,1,4", "05T10:00:05Z,1,1", "05T10:00:05Z,1,1,\"4"),
+    ])
     expect chart("--clean") == chart() and chart().exit_code == 1
   })
 }
 
 test "a reading with no fix is still counted in its hole in the tide table" with scenarios {
   with_tool(() => {
-    _ = chart_january(without_the_5th, ["04T10:30:00Z,0,1,6.5", "05T10:30:00Z,,,"])
+    write_survey(without_the_5th, ["04T10:30:00Z,0,1,6.5", "05T10:30:00Z,,,"])
     expect chart("--clean").stderr.contains("to 2027-01-06T10:00:00Z): 1\nDropped: 0 (")
   })
 }
 
 test "if cleaning leaves nothing, each reason is counted" with scenarios {
   with_tool(() => {
-    write_log(["10:00:00Z,-16.765,146.262,0", "10:00:05Z,0,0,8", "11:00:01Z,-16.765,146.2622,8"])
+    write_survey(steady_tide, [
+      "05T10:00:00Z,-16.765,146.262,0", "05T10:00:05Z,0,0,8", "05T11:00:01Z,-16.765,146.2622,8",
+    ])
     expect chart("--clean") == refusal(
       1,
       "readings: nothing to chart: 3 readings, and none is left (outside tide table 1, no fix 1, no bottom 1, stray fix 0, deep spike 0, shallow spike 0)",
     )
-    write_log([])
+    write_survey(steady_tide, [])
     expect chart("--clean").stderr.contains("nothing to chart: 0 readings")
   })
 }
@@ -554,7 +543,7 @@ test "if cleaning leaves nothing, each reason is counted" with scenarios {
 test "an option for cleaning needs --clean" with scenarios {
   option = each("--max-depth", "--spike", "--keep")
   with_tool(() => {
-    write_log(noisy_track())
+    write_survey(steady_tide, noisy_track())
     result = chart("{option} 12")
     expect result.exit_code == 2 and result.stderr.contains("{option} needs --clean")
     expect chart("--clean {option} 12").exit_code == 0
@@ -565,7 +554,7 @@ test "a limit for cleaning is from 0.1 to 11,000 metres" with scenarios {
   option = each("--max-depth", "--spike")
   (metres, exit_code) = each(("0.099", 2), ("0.1", 0), ("1.25", 0), ("11000", 0), ("11000.1", 2))
   with_tool(() => {
-    write_log(["10:00:00Z,1,1,0.1"])
+    write_survey(steady_tide, ["05T10:00:00Z,1,1,0.1"])
     expect chart("--clean {option} {metres}").exit_code == exit_code
   })
 }
@@ -573,15 +562,15 @@ test "a limit for cleaning is from 0.1 to 11,000 metres" with scenarios {
 test "a stray fix is dropped, if both its neighbours are within 10 seconds" with scenarios {
   with_tool(() => {
     rows: List<Text> = [
-      "10:00:00Z,-16.765,146.262,8",
-      "10:00:10Z,16.765,146.2621,2",
-      "10:00:20Z,-16.765,146.2622,8",
-      "10:00:25Z,-16.764,146.2623,30",
-      "10:00:30Z,-16.765,146.2624,8",
-      "10:00:41Z,-16.764,146.2625,9",
-      "10:00:46Z,-16.765,146.2626,8",
+      "05T10:00:00Z,-16.765,146.262,8",
+      "05T10:00:10Z,16.765,146.2621,2",
+      "05T10:00:20Z,-16.765,146.2622,8",
+      "05T10:00:25Z,-16.764,146.2623,30",
+      "05T10:00:30Z,-16.765,146.2624,8",
+      "05T10:00:41Z,-16.764,146.2625,9",
+      "05T10:00:46Z,-16.765,146.2626,8",
     ]
-    write_log(each(rows, rows.reversed()))
+    write_survey(steady_tide, each(rows, rows.reversed()))
     expect tide_lines(chart("--clean"))[1..] == [
       "Dropped: 2 (no fix 0, no bottom 0, stray fix 2, deep spike 0, shallow spike 0)",
       "Kept unchecked, for lack of neighbours: 5",
@@ -592,10 +581,14 @@ test "a stray fix is dropped, if both its neighbours are within 10 seconds" with
 
 test "a stray fix may be anywhere on Earth, and has no effect on the map" with scenarios {
   with_tool(() => {
-    (first, last) = ("10:00:00Z,0,179.9999,8", "10:00:02Z,0,-179.9999,9")
-    write_log([first, last])
+    (first, last) = ("05T10:00:00Z,0,179.9999,8", "05T10:00:02Z,0,-179.9999,9")
+    write_survey(steady_tide, [first, last])
     tidy = chart().stdout
-    write_log([first, "10:00:01Z,{each("0,0.0001", "90,0", "-90,180", "0.001,180")},1", last])
+    write_survey(steady_tide, [
+      first,
+      "05T10:00:01Z,{each("0,0.0001", "90,0", "-90,180", "0.001,180")},1",
+      last,
+    ])
     expect chart("--clean").stdout == tidy
   })
 }
@@ -603,7 +596,7 @@ test "a stray fix may be anywhere on Earth, and has no effect on the map" with s
 test "a far fix that isn't a stray stops a cleaning run, with its line" with scenarios {
   (latitudes, line) = each(([5, 0, 0, 0, 0], 2), ([0, 5, 5, 0, 0], 3))
   with_tool(() => {
-    write_log(List.filled_by(5, i => "10:00:0{i}Z,{latitudes[i]},1,8"))
+    write_survey(steady_tide, List.filled_by(5, i => "05T10:00:0{i}Z,{latitudes[i]},1,8"))
     expect chart("--clean") == refusal(
       1,
       "readings: line {line}: the position is over 100 km from the middle of the survey",
@@ -622,7 +615,11 @@ test "a stray fix is over 50 m from two neighbours that are within 50 m" with sc
     ("1.01", "1.00044917", 0),
   )
   with_tool(() => {
-    write_log(["10:00:00Z,0,1,8", "10:00:01Z,0,{middle},8", "10:00:02Z,0,{last},8"])
+    write_survey(steady_tide, [
+      "05T10:00:00Z,0,1,8",
+      "05T10:00:01Z,0,{middle},8",
+      "05T10:00:02Z,0,{last},8",
+    ])
     expect chart("--clean").stderr.contains("stray fix {strays},")
   })
 }
@@ -640,14 +637,14 @@ test "a deep spike is over the limit from both neighbours, and a step isn't repe
     ("8 0 0 20 8", "", 0),
   )
   with_tool(() => {
-    write_log(track_over(depths))
+    write_survey(steady_tide, track_over(depths))
     expect chart("--clean {options}").stderr.contains("deep spike {spikes},")
   })
 }
 
 test "a lone shoal is dropped and reported, and one of two readings stays" with scenarios {
   with_tool(() => {
-    write_log(noisy_track())
+    write_survey(steady_tide, noisy_track())
     expect tide_lines(chart("--clean"))[1..] == [
       "Dropped: 3 (no fix 0, no bottom 1, stray fix 0, deep spike 1, shallow spike 1)",
       "Kept unchecked, for lack of neighbours: 2",
@@ -660,17 +657,18 @@ test "a lone shoal is dropped and reported, and one of two readings stays" with 
 test "the shallowest spike is given at its corrected depth, and a tie goes to the first"
     with scenarios {
   with_tool(() => {
-    write_log(track_over("9 5 9 9 0.5 9 9 0.5 9"))
+    write_survey(steady_tide, track_over("9 5 9 9 0.5 9 9 0.5 9"))
     expect chart("--clean --draft 0.25 --level -1").stderr.contains("dropped: -1.25 m, on line 6\n")
   })
 }
 
 test "a later pass bears out a shoal, by its depth after the tide" with scenarios {
   with_tool(() => {
-    later: List<Text> = ["12:00:00Z,-16.76503,146.2621,7", "12:01:00Z,-16.76503,146.2624,6.001"]
-    write_log(track_over("12 4 12 12 3 12") + later)
-    rows = ["10:00Z,0", "10:10Z,0", "12:00Z,2", "12:10Z,2"]
-    write_file("tides", "time,height\n" + rows.map(row => "2027-01-05T{row}\n").join(""))
+    later: List<Text> = [
+      "05T12:00:00Z,-16.76503,146.2621,7", "05T12:01:00Z,-16.76503,146.2624,6.001",
+    ]
+    tides: List<Text> = ["05T10:00Z,0", "05T10:10Z,0", "05T12:00Z,2", "05T12:10Z,2"]
+    write_survey(tides, track_over("12 4 12 12 3 12") + later)
     expect tide_lines(chart("--clean"))[1..] == [
       "Dropped: 1 (no fix 0, no bottom 0, stray fix 0, deep spike 0, shallow spike 1)",
       "Kept unchecked, for lack of neighbours: 4",
@@ -684,7 +682,7 @@ test "the slate says that lone shoals were removed exactly when one was" with sc
   (depths, is_removed) =
     each(("9 6.999 9", true), ("9 7 9", false), ("9 20 9", false), ("9 0 9", false))
   with_tool(() => {
-    write_log(track_over(depths))
+    write_survey(steady_tide, track_over(depths))
     result = chart("--clean")
     expect result.stdout.contains(">Lone shoals removed<") == is_removed
     expect result.stderr.contains("Shallowest spike") == is_removed
@@ -693,8 +691,7 @@ test "the slate says that lone shoals were removed exactly when one was" with sc
 
 test "on any slate, the removal is noted just above the contour interval" with scenarios {
   with_tool(() => {
-    write_log(noisy_track())
-    write_file("tides", "{tides}\n2027-01-05T12:00:00Z,0.5")
+    write_survey(guessed_tide, noisy_track())
     drawn = chart("--clean --slate {each("200x150", "100x150", "300x70")}").stdout
     paragraph =
       drawn.lines().first_where(line => line.contains("Lone")) else panic("it has the note")
@@ -705,8 +702,11 @@ test "on any slate, the removal is noted just above the contour interval" with s
 
 test "a dropped reading doesn't make the tide a guess" with scenarios {
   with_tool(() => {
-    write_log(["00:00:00Z,0,1,9", "00:00:01Z,0,1.0001,{each(0, 3, 30)}", "00:00:00Z,0,1.0002,9"])
-    write_file("tides", "{tides}\n2027-01-05T12:00:00Z,0.5")
+    write_survey(guessed_tide, [
+      "05T00:00:00Z,0,1,9",
+      "05T00:00:01Z,0,1.0001,{each(0, 3, 30)}",
+      "05T00:00:00Z,0,1.0002,9",
+    ])
     expect chart().stderr.contains("guess")
     expect not chart("--clean").stderr.contains("guess")
       and not chart("--clean").stdout.contains("guess")
@@ -716,7 +716,7 @@ test "a dropped reading doesn't make the tide a guess" with scenarios {
 test "a spike that's kept is charted, and the limits and the draft apply to the rest"
     with scenarios {
   with_tool(() => {
-    write_log(noisy_track())
+    write_survey(steady_tide, noisy_track())
     keep = each("--keep 4,12", "--keep 4 --keep 12", "--keep '12, 4, 4'")
     expect tide_lines(chart("--clean {keep} --spike 1.5 --max-depth 14 --draft 0.4"))[1..] == [
       "Dropped: 4 (no fix 0, no bottom 2, stray fix 0, deep spike 1, shallow spike 1)",
@@ -729,7 +729,11 @@ test "a spike that's kept is charted, and the limits and the draft apply to the 
 
 test "a line that's kept passes both steps, and is refused if it's off the map" with scenarios {
   with_tool(() => {
-    write_log(["10:00:00Z,0,1,8", "10:00:01Z,0,{each("1.001", "2")},2", "10:00:02Z,0,1,8"])
+    write_survey(steady_tide, [
+      "05T10:00:00Z,0,1,8",
+      "05T10:00:01Z,0,{each("1.001", "2")},2",
+      "05T10:00:02Z,0,1,8",
+    ])
     kept = chart("--clean --keep 3")
     expect (kept.exit_code, kept.stdout) == (chart().exit_code, chart().stdout)
   })
@@ -738,7 +742,7 @@ test "a line that's kept passes both steps, and is refused if it's off the map" 
 test "a line to keep needs a reading that reaches step 3" with scenarios {
   line = each(0, 1, 3, 18, 19)
   with_tool(() => {
-    write_log(noisy_track() + ["11:00:01Z,-16.765,146.262,8"])
+    write_survey(steady_tide, noisy_track() + ["05T11:00:01Z,-16.765,146.262,8"])
     expect chart("--clean --keep 4,{line}") == refusal(
       2,
       "--keep: line {line} has no reading inside the tide table with a fix and a bottom",
@@ -755,9 +759,12 @@ test "--keep takes only line numbers" with scenarios {
 
 test "--dropped lists each reading that went, in line order" with scenarios {
   with_tool(() => {
-    write_log(
-      noisy_track()
-        + ["10:01:16Z,1,1,12", "09:00:00Z,,,", "10:01:17Z,0,0,12", "10:01:20Z,-16.765,146.2636,12"]
+    write_survey(
+      steady_tide,
+      noisy_track() + [
+        "05T10:01:16Z,1,1,12", "05T09:00:00Z,,,", "05T10:01:17Z,0,0,12",
+        "05T10:01:20Z,-16.765,146.2636,12",
+      ],
     )
     expect chart("--clean --dropped list") == chart("--clean")
     expect read_file("list") == """
@@ -770,7 +777,7 @@ test "--dropped lists each reading that went, in line order" with scenarios {
       20,no fix
 
       """
-    write_log(track_over("8 8"))
+    write_survey(steady_tide, track_over("8 8"))
     expect chart("--clean --dropped list").exit_code == 0 and read_file("list") == "line,reason\n"
   })
 }
@@ -811,16 +818,13 @@ const five_sites: List<Text> = [
 ]
 
 // The reef is about 400 m wide.
-fn write_reef(site_count: Size) {
-  write_log([
-    "10:10:00Z,-16.7000,146.2000,7.2",
-    "10:15:00Z,-16.7000,146.2037,7.4",
-    "10:20:00Z,-16.7030,146.2000,7.6",
-    "10:25:00Z,-16.7030,146.2037,7.8",
-    "10:30:00Z,-16.7014,146.2018,7.5",
-  ])
-  write_file("sites", "name,latitude,longitude\n" + five_sites[..site_count].join("\n"))
-}
+const reef: List<Text> = [
+  "05T10:10:00Z,-16.7000,146.2000,7.2",
+  "05T10:15:00Z,-16.7000,146.2037,7.4",
+  "05T10:20:00Z,-16.7030,146.2000,7.6",
+  "05T10:25:00Z,-16.7030,146.2037,7.8",
+  "05T10:30:00Z,-16.7014,146.2018,7.5",
+]
 
 test "a short legend shares the slate by the same rules, and the report keeps its form"
     with scenarios {
@@ -832,7 +836,8 @@ test "a short legend shares the slate by the same rules, and the report keeps it
     ("90x110", "--level 1.5 --interval 5 --short-legend", "6,000", 5),
   )
   with_tool(() => {
-    write_reef(5)
+    write_survey(steady_tide, reef)
+    write_sites(five_sites)
     result = chart("-o chart.svg --slate {slate} {options}")
     expect result.exit_code == 0 and result.stdout == ""
     expect result.stderr.contains("left blank for a gap over 30 m\n")
@@ -844,7 +849,8 @@ test "a short legend shares the slate by the same rules, and the report keeps it
 
 test "a slate can be too small even for a short legend" with scenarios {
   with_tool(() => {
-    write_reef(5)
+    write_survey(steady_tide, reef)
+    write_sites(five_sites)
     expect chart("-o chart.svg --slate 120x80 --sites sites --short-legend") == refusal(
       1,
       "the slate has no room for both the map and its legend: use a larger --slate, or fewer sites",
@@ -864,7 +870,8 @@ fn legend_texts(result: CommandResult) -> List<Str> {
 test "a short legend has the title, the scale, north, the level, the sites and the legs"
     with scenarios {
   with_tool(() => {
-    write_reef(3)
+    write_survey(steady_tide, reef)
+    write_sites(five_sites[..3])
     result =
       chart("--slate 125x75 --sites sites --variation 7 --title 'Turtle Reef' --short-legend")
     expect result.stderr.contains(
@@ -893,7 +900,8 @@ test "a short legend has the title, the scale, north, the level, the sites and t
 
 test "a short legend needs one site to list sites, and two for legs" with scenarios {
   with_tool(() => {
-    write_reef(1)
+    write_survey(steady_tide, reef)
+    write_sites(five_sites[..1])
     expect legend_texts(chart("--short-legend --level 1.5"))
       == ["Reef chart", "0", "100 m", "N", "Metres at a 1.5 m tide"]
     expect legend_texts(chart("--short-legend --sites sites"))
@@ -904,22 +912,20 @@ test "a short legend needs one site to list sites, and two for legs" with scenar
 test "a short legend still warns of a guessed tide and of lone shoals" with scenarios {
   (is_guessed, is_cleaned) = (each(false, true), each(false, true))
   with_tool(() => {
-    write_log(noisy_track())
+    write_survey(if is_guessed { guessed_tide } else { steady_tide }, noisy_track())
     var notes: List<Str> = ["Metres below datum"]
-    if is_guessed {
-      write_file("tides", "{tides}\n2027-01-05T12:00:00Z,0.5")
-      notes.push("Tide partly guessed")
-    }
-
+    if is_guessed { notes.push("Tide partly guessed") }
     if is_cleaned { notes.push("Lone shoals removed") }
     result = chart(if is_cleaned { "--short-legend --clean" } else { "--short-legend" })
     expect legend_texts(result)[4..] == notes
   })
 }
 
+const lagoon_tide: List<Text> = ["05T08:00:00Z,1", "05T10:00:00Z,1"]
+
 // Lines 2 to 5 are the corners of 400 by 300 m of water that's 12 m deep. Each row is a position
-// and a depth, which the tide makes 1 m less.
-fn write_lagoon(rows: [Str]) {
+// and a depth, which the lagoon's tide makes 1 m less.
+fn lagoon(rows: [Str]) -> List<Text> {
   corners: List<Str> = [
     "-16.8000000,146.2000000,13",
     "-16.8000000,146.2037523,13",
@@ -927,14 +933,14 @@ fn write_lagoon(rows: [Str]) {
     "-16.7972892,146.2037523,13",
   ]
   all = corners + rows
-  write_log(List.filled_by(all.size, i => "10:{i.zero_pad(2)}:00Z,{all[i]}"))
+  List.filled_by(all.size, i => "05T09:{i.zero_pad(2)}:00Z,{all[i]}")
 }
 
 test "a head keeps its figure when it's made a site, if there's room on any side of the dot"
     with scenarios {
   with_tool(() => {
-    write_lagoon(["-16.7986446,146.2018762,3", "-16.7989518,146.2021013,3.5"])
-    write_file("sites", "name,lat,lon\nBommie,-16.7989518,146.2021013\n")
+    write_survey(lagoon_tide, lagoon(["-16.7986446,146.2018762,3", "-16.7989518,146.2021013,3.5"]))
+    write_sites(["Bommie,-16.7989518,146.2021013"])
     expect chart().stdout.contains(">2.5</text>")
 
     result = chart("--sites sites")
@@ -945,15 +951,15 @@ test "a head keeps its figure when it's made a site, if there's room on any side
 
 test "a site's letter keeps off a head that has no figure" with scenarios {
   with_tool(() => {
-    write_lagoon([
+    write_survey(lagoon_tide, lagoon([
       "-16.7986446,146.2018762,3",
       "-16.7985452,146.2022045,3.5",
       "-16.7987621,146.2023077,13",
       "-16.7985723,146.2021670,13",
       "-16.7985723,146.2022420,13",
       "-16.7985090,146.2022045,13",
-    ])
-    write_file("sites", "name,lat,lon\nMooring,-16.7986627,146.2022045\n")
+    ]))
+    write_sites(["Mooring,-16.7986627,146.2022045"])
     result = chart("--sites sites")
     expect result.stderr.contains("Depth figures: 6\nWarning: no contour has room for a label")
 
@@ -970,13 +976,13 @@ fn hidden_warning(count: Str, metres: Str, line: Int) -> Text {
 
 test "the report warns of a head under a site's dot" with scenarios {
   with_tool(() => {
-    write_lagoon([
+    write_survey(lagoon_tide, lagoon([
       "-16.7986446,146.2018762,3",
       "-16.7986446,146.2020919,3.5",
       "-16.7986446,146.2022795,13",
       "-16.7985361,146.2021201,13",
-    ])
-    write_file("sites", "name,lat,lon\nBommie,-16.7986446,146.2020919\n")
+    ]))
+    write_sites(["Bommie,-16.7986446,146.2020919"])
     expect chart("--sites sites").stderr.contains(hidden_warning("1 reading", "2.5", 7))
     expect not chart().stderr.contains("hides")
   })
@@ -985,14 +991,14 @@ test "the report warns of a head under a site's dot" with scenarios {
 test "the report warns of a head on a lone track, by its first line, and the legend doesn't"
     with scenarios {
   with_tool(() => {
-    write_lagoon([])
+    write_survey(lagoon_tide, lagoon([]))
     level = chart()
-    write_lagoon([
+    write_survey(lagoon_tide, lagoon([
       "-16.7986446,146.2028143,3",
       "-16.7986446,146.2030957,3.5",
       "-16.7986446,146.2031144,3.5",
       "-16.7986446,146.2032458,13",
-    ])
+    ]))
     expect chart().stderr.contains(hidden_warning("2 readings", "2.5", 7))
     expect legend_texts(chart()) == legend_texts(level)
     expect not chart("--slate 400x300").stderr.contains("hides")
@@ -1001,35 +1007,28 @@ test "the report warns of a head on a lone track, by its first line, and the leg
 
 test "a hidden shoal has its corrected depth and its own line, after cleaning" with scenarios {
   with_tool(() => {
-    write_lagoon([
+    write_survey(lagoon_tide, lagoon([
       "-16.7986446,146.2028143,3",
       "-16.7986446,146.2029081,3.2",
       "-16.7986446,146.2030019,0",
       "-16.7986446,146.2030769,11",
       "-16.7986446,146.2030957,10.999",
       "-16.7986446,146.2032458,13.05",
-    ])
+    ]))
     expect chart("--clean").stderr.contains(hidden_warning("1 reading", "9.999", 10))
   })
 }
 
-// Each row ends a reading, from its latitude to its note.
-fn write_notes(rows: [Str]) {
-  var text = "time,latitude,longitude,depth,notes\n"
-  for minute, row in rows { text.add("2027-01-05T10:0{minute}:00Z,{row}\n") }
-  write_file("tides", steady_tide)
-  write_file("readings", text)
-}
-
 test "ditto marks that would swallow a reading are refused" with scenarios {
   with_tool(() => {
-    write_notes([
-      "-16.8000000,146.2000000,13,sand",
-      "-16.8000000,146.2000469,13,\"",
-      "-16.7999548,146.2000938,3,\"",
-      "-16.8000000,146.2001407,13,rock",
-      "-16.7999548,146.2001876,13,",
-    ])
+    readings: List<Text> = [
+      "05T10:00:00Z,-16.8000000,146.2000000,13,sand",
+      "05T10:01:00Z,-16.8000000,146.2000469,13,\"",
+      "05T10:02:00Z,-16.7999548,146.2000938,3,\"",
+      "05T10:03:00Z,-16.8000000,146.2001407,13,rock",
+      "05T10:04:00Z,-16.7999548,146.2001876,13,",
+    ]
+    write_survey(steady_tide, readings, columns: "{header},notes")
     expect chart(each("", "--clean"))
       == refusal(1, "readings: a quoted cell may hold whole rows, on line 3")
   })
@@ -1037,11 +1036,12 @@ test "ditto marks that would swallow a reading are refused" with scenarios {
 
 test "a note may have a line break or a row's commas, if it hasn't both" with scenarios {
   with_tool(() => {
-    write_notes([
-      "-16.8000000,146.2000000,13,\"sand, rubble,\nweed, rock\"",
-      "-16.8000000,146.2000469,13,\"sand, rubble, weed, rock, coral\"",
-      "-16.7999548,146.2000938,3,",
-    ])
+    readings: List<Text> = [
+      "05T10:00:00Z,-16.8000000,146.2000000,13,\"sand, rubble,\nweed, rock\"",
+      "05T10:01:00Z,-16.8000000,146.2000469,13,\"sand, rubble, weed, rock, coral\"",
+      "05T10:02:00Z,-16.7999548,146.2000938,3,",
+    ]
+    write_survey(steady_tide, readings, columns: "{header},notes")
     result = chart("--clean --keep 4 --keep 5")
     expect result.exit_code == 0 and result.stderr.starts_with("Readings: 3\n")
   })
@@ -1049,9 +1049,9 @@ test "a note may have a line break or a row's commas, if it hasn't both" with sc
 
 test "a second --sites is refused" with scenarios {
   with_tool(() => {
-    write_lagoon([])
-    write_file("sites", "name,lat,lon\nMooring,-16.7990964,146.2009381\n")
-    write_file("more", "name,lat,lon\nBommie,-16.7981928,146.2018762\n")
+    write_survey(lagoon_tide, lagoon([]))
+    write_sites(["Mooring,-16.7990964,146.2009381"])
+    write_sites(["Bommie,-16.7981928,146.2018762"], file: "more")
     result = chart("-o chart.svg --sites sites --sites more")
     expect result.exit_code == 2 and result.stderr.contains("--sites was given twice")
     expect read_file("chart.svg") is none
