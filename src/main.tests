@@ -438,12 +438,8 @@ test "on any slate, the guess is noted just under the water level" with scenario
   (level, words) = each(("0", "Metres below datum"), ("-99.999", "Metres at a -99.999 m tide"))
   with_tool(() => {
     write_survey(rising_tide + ["05T16:00:00+10:00,0.5"], square)
-    drawn = chart("--sites sites --slate {slate} --level {level}").stdout
-
-    // Each of the legend's paragraphs is one line of the SVG.
-    paragraph = drawn.lines().first_where(line => line.contains(words)) else panic("it has a level")
-    expect paragraph.split_text("</text>").filter_map(text => text.cut('>').1)
-      == [words, "Tide partly guessed", "Contours every 2 m"]
+    paragraphs = legend_paragraphs(chart("--sites sites --slate {slate} --level {level}"))
+    expect paragraphs.has([words, "Tide partly guessed", "Contours every 2 m"])
   })
 }
 
@@ -692,11 +688,13 @@ test "the slate says that lone shoals were removed exactly when one was" with sc
 test "on any slate, the removal is noted just above the contour interval" with scenarios {
   with_tool(() => {
     write_survey(guessed_tide, noisy_track())
-    drawn = chart("--clean --slate {each("200x150", "100x150", "300x70")}").stdout
-    paragraph =
-      drawn.lines().first_where(line => line.contains("Lone")) else panic("it has the note")
-    expect paragraph.split_text("</text>").filter_map(text => text.cut('>').1)
-      == ["Metres below datum", "Tide partly guessed", "Lone shoals removed", "Contours every 2 m"]
+    paragraphs = legend_paragraphs(chart("--clean --slate {each("200x150", "100x150", "300x70")}"))
+    expect paragraphs.has([
+      "Metres below datum",
+      "Tide partly guessed",
+      "Lone shoals removed",
+      "Contours every 2 m",
+    ])
   })
 }
 
@@ -858,13 +856,20 @@ test "a slate can be too small even for a short legend" with scenarios {
   })
 }
 
-// Returns all that's written in a successful run's legend, which ends the SVG.
-fn legend_texts(result: CommandResult) -> List<Str> {
+// Returns the texts of each paragraph in a successful run's legend. The legend ends the SVG, and
+// has a line of it for each paragraph.
+fn legend_paragraphs(result: CommandResult) -> List<List<Str>> {
   expect result.exit_code == 0
   drawn = result.stdout.cut_text(`<g id="legend"`).1 else panic("it has a legend")
-  drawn.split_text("</text>")
-    .filter(piece => piece.contains("<text"))
-    .filter_map(piece => piece.cut_last('>').1)
+  drawn.lines().map(line => {
+    line.split_text("</text>")
+      .filter(piece => piece.contains("<text"))
+      .filter_map(piece => piece.cut_last('>').1)
+  })
+}
+
+fn legend_texts(result: CommandResult) -> List<Str> {
+  legend_paragraphs(result).flat_map(texts => texts)
 }
 
 test "a short legend has the title, the scale, north, the level, the sites and the legs"
@@ -949,6 +954,20 @@ test "a head keeps its figure when it's made a site, if there's room on any side
   })
 }
 
+// Returns the millimetres east and north from the first site's dot to the middle of its letter,
+// by the line that joins them.
+fn letter_offset(result: CommandResult) -> (F64, F64) {
+  drawn = result.stdout.cut_text(`<g id="sites"`).1 else panic("it has sites")
+  path = drawn.cut_text(`<path d="M`).1 else panic("the dot has a line")
+  [dot_x, dot_y, x, y] = path.cut('"').0
+      .replace("L", " ")
+      .words()
+      .filter_map(word => word.to_float())
+    else panic("it has two ends")
+  expect drawn.contains("<circle cx=\"{dot_x}\" cy=\"{dot_y}\"")
+  (x - dot_x, dot_y - y)
+}
+
 test "a site's letter keeps off a head that has no figure" with scenarios {
   with_tool(() => {
     write_survey(lagoon_tide, lagoon([
@@ -963,15 +982,15 @@ test "a site's letter keeps off a head that has no figure" with scenarios {
     result = chart("--sites sites")
     expect result.stderr.contains("Depth figures: 6\nWarning: no contour has room for a label")
 
-    // The head is 4.2 mm north of the dot, and the line ends in the middle of a letter 4 mm wide.
-    (_, some(rest)) = result.stdout.cut_text("M88.793 75.645L") else panic("the dot has a line")
-    [x, y] = rest.cut('"').0.words().filter_map(word => word.to_float()) else panic("it has an end")
-    expect (x - 88.793).abs() > 2.0 or (y - 71.45).abs() > 2.0
+    // The head is 13 m north of the dot, which is 4.195 mm at this scale. A letter is 4 mm wide.
+    expect result.stderr.contains("Scale: 1:3,100,")
+    (east, north) = letter_offset(result)
+    expect east.abs() > 2.0 or (north - 4.195).abs() > 2.0
   })
 }
 
 fn hidden_warning(count: Str, metres: Str, line: Int) -> Text {
-  "Depth figures: 6\nWarning: the slate hides shallow water at {count}, the shallowest {metres} m on line {line}: try a larger --slate\n"
+  "Warning: the slate hides shallow water at {count}, the shallowest {metres} m on line {line}: try a larger --slate\n"
 }
 
 test "the report warns of a head under a site's dot" with scenarios {
@@ -983,7 +1002,8 @@ test "the report warns of a head under a site's dot" with scenarios {
       "-16.7985361,146.2021201,13",
     ]))
     write_sites(["Bommie,-16.7986446,146.2020919"])
-    expect chart("--sites sites").stderr.contains(hidden_warning("1 reading", "2.5", 7))
+    expect chart("--sites sites").stderr
+      .contains("Depth figures: 6\n" + hidden_warning("1 reading", "2.5", 7))
     expect not chart().stderr.contains("hides")
   })
 }
@@ -999,7 +1019,7 @@ test "the report warns of a head on a lone track, by its first line, and the leg
       "-16.7986446,146.2031144,3.5",
       "-16.7986446,146.2032458,13",
     ]))
-    expect chart().stderr.contains(hidden_warning("2 readings", "2.5", 7))
+    expect chart().stderr.contains("Depth figures: 6\n" + hidden_warning("2 readings", "2.5", 7))
     expect legend_texts(chart()) == legend_texts(level)
     expect not chart("--slate 400x300").stderr.contains("hides")
   })
@@ -1015,7 +1035,8 @@ test "a hidden shoal has its corrected depth and its own line, after cleaning" w
       "-16.7986446,146.2030957,10.999",
       "-16.7986446,146.2032458,13.05",
     ]))
-    expect chart("--clean").stderr.contains(hidden_warning("1 reading", "9.999", 10))
+    expect chart("--clean").stderr
+      .contains("Depth figures: 6\n" + hidden_warning("1 reading", "9.999", 10))
   })
 }
 
