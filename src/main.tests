@@ -1,15 +1,16 @@
-// These tests run the real main on a simulated machine.
+// These tests run the real main on a simulated machine, as do those in command_tests/.
 import server/scenarios { CommandResult, check_all_or_nothing, read_file, run_command, write_file }
 
 // In these tests, a row of tides or of readings begins with its day in January 2027.
-const rising_tide: List<Text> = ["05T08:00:00+10:00,1.0", "05T10:00:00+10:00,2.0"]
-const steady_tide: List<Text> = ["05T10:00:00Z,1.0", "05T11:00:00Z,1.0"]
+pub const rising_tide: List<Text> = ["05T08:00:00+10:00,1.0", "05T10:00:00+10:00,2.0"]
+
+pub const steady_tide: List<Text> = ["05T10:00:00Z,1.0", "05T11:00:00Z,1.0"]
 
 // Its last two rows are 12 hours apart, and the tide between them is a guess.
-const guessed_tide: List<Text> = rising_tide + ["05T12:00:00Z,0.5"]
+pub const guessed_tide: List<Text> = rising_tide + ["05T12:00:00Z,0.5"]
 
 // The corners of a square about 22 m wide, and a reading from before the rising tide and one after.
-const square: List<Text> = [
+pub const square: List<Text> = [
   "04T21:59:59Z,0.0001,0.0001,0.1",
   "04T22:00:00Z,0.0000,0.0000,4.0",
   "04T23:00:00Z,0.0000,0.0002,4.5",
@@ -24,17 +25,17 @@ const dive_sites = """
   "Nooks & <Crannies>",0.0002,0.0001
   """
 
-const header = "time,latitude,longitude,depth"
+pub const header = "time,latitude,longitude,depth"
 
 // The scene starts with the square on a rising tide, and two sites.
-fn with_tool(scene: fn()) {
+pub fn with_tool(scene: fn()) {
   scenarios.run(main, autostart: false, files: [("sites", dive_sites)], () => {
     write_survey(rising_tide, square)
     scene()
   })
 }
 
-fn write_survey(tides: [Text], readings: [Text], columns: Str = header) {
+pub fn write_survey(tides: [Text], readings: [Text], columns: Str = header) {
   write_file("tides", csv_text("time,height", tides.map(row => "2027-01-{row}")))
   write_file("readings", csv_text(columns, readings.map(row => "2027-01-{row}")))
 }
@@ -48,79 +49,10 @@ fn csv_text(columns: Str, rows: [Text]) -> Text {
   "{columns}\n" + rows.map(row => "{row}\n").join("")
 }
 
-fn chart(options: Str = "") -> CommandResult { run_command("readings --tides tides {options}") }
+pub fn chart(options: Str = "") -> CommandResult { run_command("readings --tides tides {options}") }
 
-fn refusal(exit_code: u8, message: Str) -> CommandResult {
+pub fn refusal(exit_code: u8, message: Str) -> CommandResult {
   CommandResult { exit_code, stderr: "reefchart: {message}\n" }
-}
-
-test "readings outside the tide table are left out and counted" with scenarios {
-  with_tool(() => {
-    expect chart().stderr.lines().first_items(3) == [
-      "Readings: 6",
-      "Left out, outside the tide table (2027-01-04T22:00:00Z to 2027-01-05T00:00:00Z): 2",
-      "Corrected: 4, from 3 to 9 m deep",
-    ]
-    expect chart("--level 1.5").stderr.contains("from 4.5 to 10.5 m deep")
-    expect not chart("--max-gap 32").stderr.contains("Warning")
-  })
-}
-
-test "a reading in a hole of days is left out, and isn't called a guess" with scenarios {
-  with_tool(() => {
-    without_hole = chart().stdout
-    write_survey(rising_tide + ["09T10:00:00+10:00,2.0"], square)
-    expect chart().stderr.contains("(2027-01-04T22:00:00Z to 2027-01-09T00:00:00Z): 2\n")
-    expect not chart().stderr.contains("guess")
-    expect chart().stdout == without_hole
-  })
-}
-
-test "headings may be short, in any case and in any order" with scenarios {
-  with_tool(() => {
-    write_file(
-      "readings",
-      "Depth, Lon ,LAT,boat,Time\r\n4, 146.2 ,-16.8,Tern,2027-01-04 22:00:00Z\r\n,,,,\r\n",
-    )
-    expect chart().stderr.contains("Corrected: 1, from 3 to 3 m deep")
-  })
-}
-
-test "a bad reading is refused, with its line" with scenarios {
-  (row, message) = each(
-    ("04T22:00:00,0,0,4", "time: must be a date and time, such as 2026-01-02T03:04:05Z, on line 8"),
-    ("04T22:00:00Z,91,0,4", "latitude: must be from -90 to 90 degrees, on line 8"),
-    ("04T22:00:00Z,0,NaN,4", "longitude: must be from -180 to 180 degrees, on line 8"),
-    ("04T22:00:00Z,0,0,-4", "depth: must be from 0 to 11,000 metres, on line 8"),
-    ("04T22:00:00Z,0,0,", "depth: is empty, but must be a number, on line 8"),
-    ("04T22:00:00Z,0,0", "a row has a different number of cells than the header, on line 8"),
-    ("04T22:00:00Z,5,5,4", "line 8: the position is over 100 km from the middle of the survey"),
-  )
-  with_tool(() => {
-    write_survey(rising_tide, square + [row])
-    expect chart() == refusal(1, "readings: {message}")
-  })
-}
-
-test "there has to be something to chart" with scenarios {
-  with_tool(() => {
-    write_survey(rising_tide, [])
-    expect chart() == refusal(1, "readings: there are no readings")
-    write_file("readings", "{header}\n2031-01-01T00:00:00Z,0,0,4\n2021-01-01T00:00:00Z,0,0,4")
-    expect chart()
-      == refusal(1, "readings: nothing to chart: 2 readings, all outside the tide table's times")
-  })
-}
-
-test "a bad tide table is refused" with scenarios {
-  with_tool(() => {
-    write_survey(rising_tide + ["05T00:00:00Z,2.1"], square)
-    expect chart() == refusal(1, "tides: there are two different heights for 2027-01-05T00:00:00Z")
-    write_file("tides", "")
-    expect chart() == refusal(1, "tides: a tide table needs at least two different times")
-    expect run_command("readings --tides nothing")
-      == refusal(2, "\"nothing\": no such file or folder")
-  })
 }
 
 test "the gap limit decides which triangles are kept" with scenarios {
@@ -254,34 +186,6 @@ test "what fits a square slate fits a taller one" with scenarios {
   })
 }
 
-test "a tide table that has lost a high water gets a warning" with scenarios {
-  with_tool(() => {
-    write_survey(["04T10:36Z,3", "04T16:48Z,0.5", "05T05:12Z,0.6", "05T11:24Z,3"], square)
-    expect chart().stderr.contains("Warning: the tide is a guess for 6 readings")
-  })
-}
-
-test "a site isn't lost for being taken as the header" with scenarios {
-  with_tool(() => {
-    write_file("sites", "Mooring,0.0001,0.0002\n")
-    expect chart("--sites sites")
-      == refusal(1, "sites: the header needs exactly one column for name, on line 1")
-  })
-}
-
-test "other columns may share a name, and an empty row may be of any length" with scenarios {
-  row = "2027-01-04T22:00:00Z,0,0,4"
-  text = each(
-    "time,lat,lon,depth,unit,unit\n{row},m,C\n",
-    "{header}\n{row}\n \n",
-    ",,,\n{header}\n{row}",
-  )
-  with_tool(() => {
-    write_file("readings", text)
-    expect chart().stderr.contains("Corrected: 1, from 3 to 3 m deep")
-  })
-}
-
 test "contours with no label among them get a warning" with scenarios {
   with_tool(() => {
     warning = "Warning: no contour has room for a label"
@@ -290,147 +194,15 @@ test "contours with no label among them get a warning" with scenarios {
   })
 }
 
-const without_the_5th: List<Text> = [
+pub const without_the_5th: List<Text> = [
   "04T10:00:00Z,1.0", "04T11:00:00Z,2.0", "06T10:00:00Z,0.5", "06T11:00:00Z,1.5",
 ]
 
-test "a survey from a day that the tide table skips gets no chart" with scenarios {
-  readings: List<Text> = [
-    "05T10:30:00Z,-16.765,146.262,4.0",
-    "05T10:31:00Z,-16.7651,146.2621,6.0",
-    "05T10:32:00Z,-16.765,146.2622,8.0",
-  ]
-  with_tool(() => {
-    write_survey(without_the_5th, readings)
-    expect chart()
-      == refusal(1, "readings: nothing to chart: 3 readings, all outside the tide table's times")
-  })
-}
-
 // Returns what a successful run's report says about the tide.
-fn tide_lines(result: CommandResult) -> List<Str> {
+pub fn tide_lines(result: CommandResult) -> List<Str> {
   expect result.exit_code == 0
   (about_readings, _) = result.stderr.cut_text("Repeats")
   about_readings.lines()[1..]
-}
-
-test "readings in a hole are counted with those after the table, and on a line of their own"
-    with scenarios {
-  readings: List<Text> = [
-    "04T10:30:00Z,-16.765,146.262,6.5",
-    "05T10:30:00Z,-16.7651,146.2621,30.0",
-    "05T10:31:00Z,-16.765,146.2622,1.0",
-    "06T10:30:00Z,-16.7652,146.262,9.0",
-    "06T12:00:00Z,-16.7652,146.2622,2.0",
-  ]
-  with_tool(() => {
-    write_survey(without_the_5th, readings)
-    expect tide_lines(chart()) == [
-      "Left out, outside the tide table (2027-01-04T10:00:00Z to 2027-01-06T11:00:00Z): 3",
-      "Of those, in a hole in the table (2027-01-04T11:00:00Z to 2027-01-06T10:00:00Z): 2",
-      "Corrected: 2, from 5 to 8 m deep",
-    ]
-  })
-}
-
-test "a hole leaves out all but its ends, and a far reading in it isn't refused" with scenarios {
-  readings: List<Text> = [
-    "04T11:00:00Z,-16.765,146.262,6.0",
-    "04T11:00:01Z,-16.7651,146.2621,1.0",
-    "05T12:00:00Z,10.0,20.0,5.0",
-    "06T09:59:59Z,-16.7652,146.262,30.0",
-    "06T10:00:00Z,-16.7652,146.2622,7.5",
-  ]
-  with_tool(() => {
-    write_survey(without_the_5th, readings)
-    expect tide_lines(chart()) == [
-      "Left out, outside the tide table (2027-01-04T10:00:00Z to 2027-01-06T11:00:00Z): 3",
-      "Of those, in a hole in the table (2027-01-04T11:00:00Z to 2027-01-06T10:00:00Z): 3",
-      "Corrected: 2, from 4 to 7 m deep",
-    ]
-  })
-}
-
-test "rows exactly 18 hours apart have no hole between them" with scenarios {
-  tides: List<Text> = ["04T00:00:00Z,0.0", "04T18:00:00Z,1.2"]
-  readings: List<Text> = [
-    "04T03:00:00Z,-16.765,146.262,3.1",
-    "04T09:00:00Z,-16.7651,146.2621,5.6",
-  ]
-  with_tool(() => {
-    write_survey(tides, readings)
-    expect tide_lines(chart()) == [
-      "Left out, outside the tide table (2027-01-04T00:00:00Z to 2027-01-04T18:00:00Z): 0",
-      "Corrected: 2, from 3 to 5 m deep",
-    ]
-  })
-}
-
-test "each hole that has readings gets a line, in time order" with scenarios {
-  tides: List<Text> = [
-    "08T00:00:00Z,1.0", "04T00:00:00Z,0.0", "06T00:00:00Z,0.4", "04T18:00:01Z,1.2",
-  ]
-  readings: List<Text> = [
-    "07T09:00:00Z,-16.765,146.262,2.0",
-    "07T09:01:00Z,-16.7651,146.2621,3.0",
-    "04T09:00:00Z,-16.765,146.2622,5.6",
-    "04T18:00:01Z,-16.7652,146.262,7.2",
-    "08T00:00:00Z,-16.7652,146.2622,10.0",
-  ]
-  with_tool(() => {
-    write_survey(tides, readings)
-    expect tide_lines(chart()) == [
-      "Left out, outside the tide table (2027-01-04T00:00:00Z to 2027-01-08T00:00:00Z): 3",
-      "Of those, in a hole in the table (2027-01-04T00:00:00Z to 2027-01-04T18:00:01Z): 1",
-      "Of those, in a hole in the table (2027-01-06T00:00:00Z to 2027-01-08T00:00:00Z): 2",
-      "Corrected: 2, from 6 to 9 m deep",
-    ]
-  })
-}
-
-test "the warning of a guess counts only readings that are kept" with scenarios {
-  tides: List<Text> = [
-    "04T06:00:00Z,0.5", "04T07:00:00Z,1.0", "04T13:00:00Z,2.2", "04T14:00:00Z,1.8",
-    "06T10:00:00Z,0.5",
-  ]
-  readings: List<Text> = [
-    "04T06:30:00Z,-16.765,146.262,4.75",
-    "04T10:00:00Z,-16.7651,146.2621,8.6",
-    "05T10:00:00Z,-16.765,146.2622,1.0",
-    "05T10:01:00Z,-16.7652,146.262,20.0",
-  ]
-  with_tool(() => {
-    write_survey(tides, readings)
-    expect tide_lines(chart()) == [
-      "Left out, outside the tide table (2027-01-04T06:00:00Z to 2027-01-06T10:00:00Z): 2",
-      "Of those, in a hole in the table (2027-01-04T14:00:00Z to 2027-01-06T10:00:00Z): 2",
-      "Corrected: 2, from 4 to 7 m deep",
-      "Warning: the tide is a guess for 1 reading, between rows over 3h apart that don't look like a high and a low water",
-    ]
-  })
-}
-
-test "the slate says that the tide is guessed exactly when the report does" with scenarios {
-  (time, is_guess) = each(
-    ("04T05:00:00Z", false),
-    ("04T07:00:00Z", false),
-    ("04T07:00:01Z", true),
-    ("04T12:59:59Z", true),
-    ("04T13:00:00Z", false),
-    ("04T13:30:00Z", false),
-    ("04T23:00:00Z", true),
-    ("05T17:00:00Z", false),
-  )
-  tides: List<Text> = [
-    "04T06:00Z,0.5", "04T07:00Z,1", "04T13:00Z,2.2", "04T14:00Z,1.8", "05T08:00Z,1", "06T02:01Z,2",
-  ]
-  with_tool(() => {
-    write_survey(tides, ["04T06:30:00Z,0,0,4", "{time},0,0.0001,5"])
-    result = chart()
-    expect result.exit_code == 0
-    expect result.stderr.contains("the tide is a guess") == is_guess
-    expect result.stdout.contains(">Tide partly guessed<") == is_guess
-  })
 }
 
 test "on any slate, the guess is noted just under the water level" with scenarios {
@@ -444,7 +216,7 @@ test "on any slate, the guess is noted just under the water level" with scenario
 }
 
 // It has no bottom on line 3, and spikes on lines 4 and 7.
-fn noisy_track() -> List<Text> {
+pub fn noisy_track() -> List<Text> {
   track_over("12 0 4.2 12 12 24 12 12 14 12 6 6.5 12 12 10 12")
 }
 
@@ -453,27 +225,6 @@ fn track_over(metres: Str) -> List<Text> {
   depths = metres.words().list()
   List.filled_by(depths.size, i => {
     "05T10:0{i / 12}:{(i % 12 * 5).zero_pad(2)}Z,-16.765,146.{2620 + i},{depths[i]}"
-  })
-}
-
-test "the draft is added to every depth" with scenarios {
-  with_tool(() => {
-    write_survey(steady_tide, noisy_track())
-    expect chart("--draft 0.4").stderr
-      .contains("): 0\nCorrected: 16, from -0.6 to 23.4 m deep\nRepeats")
-    expect chart("--draft 0") == chart()
-    expect chart("--draft {each("-0.1", "10.001", "NaN")}").exit_code == 2
-  })
-}
-
-test "the greatest depth can have the greatest draft, tide and level" with scenarios {
-  with_tool(() => {
-    write_survey(
-      ["05T10:00:00Z,-100", "05T11:00:00Z,100"],
-      ["05T10:00:00Z,0,0,11000", "05T10:00:00Z,0,0.0001,11000", "05T11:00:00Z,0.0001,0,0"],
-    )
-    expect chart("--draft 10 --level 100 --interval 1000").stderr
-      .contains("from 10 to 11210 m deep")
   })
 }
 
@@ -502,23 +253,6 @@ test "cleaning drops readings with no fix or no bottom, after those outside the 
     ]
     expect chart("--clean --draft 1").stderr.contains("Corrected: 2, from 8 to 200 m deep")
     expect chart("--clean --max-depth 8").stderr.contains("Corrected: 1, from 7 to 7 m deep")
-  })
-}
-
-test "a bad time or a broken row stops a cleaning run like any other" with scenarios {
-  with_tool(() => {
-    write_survey(steady_tide, [
-      "05T10:00:00Z,1,1,4",
-      each("05T10:00:05,1,1,4", "05T10:00:05Z,1,1", "05T10:00:05Z,1,1,\"4"),
-    ])
-    expect chart("--clean") == chart() and chart().exit_code == 1
-  })
-}
-
-test "a reading with no fix is still counted in its hole in the tide table" with scenarios {
-  with_tool(() => {
-    write_survey(without_the_5th, ["04T10:30:00Z,0,1,6.5", "05T10:30:00Z,,,"])
-    expect chart("--clean").stderr.contains("to 2027-01-06T10:00:00Z): 1\nDropped: 0 (")
   })
 }
 
@@ -695,19 +429,6 @@ test "on any slate, the removal is noted just above the contour interval" with s
       "Lone shoals removed",
       "Contours every 2 m",
     ])
-  })
-}
-
-test "a dropped reading doesn't make the tide a guess" with scenarios {
-  with_tool(() => {
-    write_survey(guessed_tide, [
-      "05T00:00:00Z,0,1,9",
-      "05T00:00:01Z,0,1.0001,{each(0, 3, 30)}",
-      "05T00:00:00Z,0,1.0002,9",
-    ])
-    expect chart().stderr.contains("guess")
-    expect not chart("--clean").stderr.contains("guess")
-      and not chart("--clean").stdout.contains("guess")
   })
 }
 
@@ -1037,34 +758,6 @@ test "a hidden shoal has its corrected depth and its own line, after cleaning" w
     ]))
     expect chart("--clean").stderr
       .contains("Depth figures: 6\n" + hidden_warning("1 reading", "9.999", 10))
-  })
-}
-
-test "ditto marks that would swallow a reading are refused" with scenarios {
-  with_tool(() => {
-    readings: List<Text> = [
-      "05T10:00:00Z,-16.8000000,146.2000000,13,sand",
-      "05T10:01:00Z,-16.8000000,146.2000469,13,\"",
-      "05T10:02:00Z,-16.7999548,146.2000938,3,\"",
-      "05T10:03:00Z,-16.8000000,146.2001407,13,rock",
-      "05T10:04:00Z,-16.7999548,146.2001876,13,",
-    ]
-    write_survey(steady_tide, readings, columns: "{header},notes")
-    expect chart(each("", "--clean"))
-      == refusal(1, "readings: a quoted cell may hold whole rows, on line 3")
-  })
-}
-
-test "a note may have a line break or a row's commas, if it hasn't both" with scenarios {
-  with_tool(() => {
-    readings: List<Text> = [
-      "05T10:00:00Z,-16.8000000,146.2000000,13,\"sand, rubble,\nweed, rock\"",
-      "05T10:01:00Z,-16.8000000,146.2000469,13,\"sand, rubble, weed, rock, coral\"",
-      "05T10:02:00Z,-16.7999548,146.2000938,3,",
-    ]
-    write_survey(steady_tide, readings, columns: "{header},notes")
-    result = chart("--clean --keep 4 --keep 5")
-    expect result.exit_code == 0 and result.stderr.starts_with("Readings: 3\n")
   })
 }
 
