@@ -50,7 +50,7 @@ pub fn write_sites(rows: [Text], file: Str = "sites") {
   write_file(file, csv_text("name,lat,lon", rows))
 }
 
-fn csv_text(columns: Str, rows: [Text]) -> Text {
+pub fn csv_text(columns: Str, rows: [Text]) -> Text {
   "{columns}\n" + rows.map(row => "{row}\n").join("")
 }
 
@@ -148,6 +148,17 @@ test "the list never replaces an input, or the chart, even a new one" with scena
     expect chart("--clean -o new --dropped ./new")
       == refusal(2, "--dropped would overwrite the chart")
     expect read_file("new") is none
+  })
+}
+
+test "a list that would replace an input leaves it as it was, and no chart is saved"
+    with scenarios {
+  with_tool(() => {
+    write_survey(lagoon_tide, lagoon([]))
+    tides = read_file("tides")
+    expect chart("-o chart.svg --clean --dropped ./tides")
+      == refusal(2, "--dropped would overwrite tides")
+    expect read_file("tides") == tides and read_file("chart.svg") is none
   })
 }
 

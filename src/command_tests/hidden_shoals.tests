@@ -1,6 +1,8 @@
 // The report's warning of shallow water that the slate hides.
-import server/scenarios
-import ../main { chart, lagoon, lagoon_tide, legend_texts, with_tool, write_sites, write_survey }
+import server/scenarios { write_file }
+import ../main {
+  chart, csv_text, header, lagoon, lagoon_tide, legend_texts, with_tool, write_sites, write_survey,
+}
 
 fn hidden_warning(count: Str, metres: Str, line: Int) -> Text {
   "Warning: the slate hides shallow water at {count}, the shallowest {metres} m on line {line}: try a larger --slate\n"
@@ -50,5 +52,26 @@ test "a hidden shoal has its corrected depth and its own line, after cleaning" w
     ]))
     expect chart("--clean").stderr
       .contains("Depth figures: 6\n" + hidden_warning("1 reading", "9.999", 10))
+  })
+}
+
+test "a figure that steps off a dot may crowd out a deeper one, whose head is then reported"
+    with scenarios {
+  with_tool(() => {
+    // A reading that's left out and an empty row still count as lines, so the second head is
+    // line 9.
+    rows = lagoon([]).map(row => "2027-01-{row}") + [
+      "2027-01-05T07:59:59Z,-16.7999096,146.2000938,1.5",
+      ",,,",
+      "2027-01-05T09:04:00Z,-16.7986446,146.2018762,3",
+      "2027-01-05T09:05:00Z,-16.7983374,146.2018762,3.5",
+      "2027-01-05T09:06:00Z,-16.7981205,146.2018762,13",
+    ]
+    write_survey(lagoon_tide, [])
+    write_file("readings", csv_text(header, rows))
+    write_sites(["Bommie,-16.7986446,146.2018762"])
+    result = chart("-o chart.svg --sites sites")
+    expect result.exit_code == 0 and result.stdout == ""
+    expect result.stderr.contains("Depth figures: 6\n" + hidden_warning("1 reading", "2.5", 9))
   })
 }

@@ -1,6 +1,9 @@
 // Reading the CSV files, and refusing those that can't be charted.
-import server/scenarios { run_command, write_file }
-import ../main { chart, header, refusal, rising_tide, square, steady_tide, with_tool, write_survey }
+import server/scenarios { read_file, run_command, write_file }
+import ../main {
+  chart, csv_text, header, lagoon, lagoon_tide, refusal, rising_tide, square, steady_tide,
+  tide_lines, with_tool, write_survey,
+}
 
 test "headings may be short, in any case and in any order" with scenarios {
   with_tool(() => {
@@ -9,6 +12,30 @@ test "headings may be short, in any case and in any order" with scenarios {
       "Depth, Lon ,LAT,boat,Time\r\n4, 146.2 ,-16.8,Tern,2027-01-04 22:00:00Z\r\n,,,,\r\n",
     )
     expect chart().stderr.contains("Corrected: 1, from 3 to 3 m deep")
+  })
+}
+
+test "tide rows may be in any order or repeated, and times may have any offset" with scenarios {
+  with_tool(() => {
+    write_file("tides", csv_text("Height,Time", [
+      "2.8,2027-01-05T06:00:00Z", "0.4,2027-01-05T00:00:00Z", "2.8,2027-01-05T16:00:00+10:00",
+    ]))
+    write_file(
+      "readings",
+      """
+        Depth,Boat,LNG,Lat,Time\r
+        5,Tern,146.2,-16.8,2027-01-05T11:00:00+10:00\r
+        ,,,,\r
+        12,Tern,146.2001,-16.8,2027-01-04T23:30:00-05:00\r
+
+        """,
+    )
+    result = chart("-o chart.svg --level 1.5")
+    expect result.stdout == "" and result.stderr.starts_with("Readings: 2\n")
+    expect tide_lines(result) == [
+      "Left out, outside the tide table (2027-01-05T00:00:00Z to 2027-01-05T06:00:00Z): 0",
+      "Corrected: 2, from 5.9 to 11.1 m deep",
+    ]
   })
 }
 
@@ -77,6 +104,15 @@ test "a bad tide table is refused" with scenarios {
     expect chart() == refusal(1, "tides: a tide table needs at least two different times")
     expect run_command("readings --tides nothing")
       == refusal(2, "\"nothing\": no such file or folder")
+  })
+}
+
+test "two heights for one time are refused across offsets, and no chart is saved" with scenarios {
+  with_tool(() => {
+    write_survey(lagoon_tide + ["05T20:00:00+10:00,1.1"], lagoon([]))
+    expect chart("-o chart.svg")
+      == refusal(1, "tides: there are two different heights for 2027-01-05T10:00:00Z")
+    expect read_file("chart.svg") is none
   })
 }
 

@@ -1,8 +1,8 @@
 // What the legend says, full or short, and how it shares the slate with the map.
 import server/scenarios
 import ../main {
-  chart, guessed_tide, legend_paragraphs, legend_texts, noisy_track, refusal, rising_tide, square,
-  steady_tide, with_tool, write_sites, write_survey,
+  chart, guessed_tide, lagoon, lagoon_tide, legend_paragraphs, legend_texts, noisy_track, refusal,
+  rising_tide, square, steady_tide, with_tool, write_sites, write_survey,
 }
 
 test "the legend has the title, the settings, the sites and the legs" with scenarios {
@@ -67,6 +67,26 @@ test "the slate lists every leg, or each site to the next, or is refused as too 
       1,
       "the slate has no room for both the map and its legend: use a larger --slate, or fewer sites",
     )
+  })
+}
+
+test "the report has every leg when the slate has only the next site's" with scenarios {
+  longitudes =
+    "2003752 2007505 2011257 2015009 2018762 2022514 2026266 2030019 2033771".words().list()
+  with_tool(() => {
+    write_survey(lagoon_tide, lagoon([]))
+    write_sites(List.filled_by(9, i => "Stop {i + 1},-16.7986446,146.{longitudes[i]}"))
+    result = chart("-o chart.svg --sites sites")
+    expect result.exit_code == 0 and result.stdout == ""
+    expect result.stderr.contains("""
+      Site I: Stop 9
+      The slate only has room for the leg from each site to the next. These are all 36.
+      True bearings
+      Leg   Out   Back  Distance
+      A-B   090°  270°      40 m
+      A-C   090°  270°      80 m
+
+      """)
   })
 }
 

@@ -1,5 +1,5 @@
 // What's on the map: triangles, contours, figures and sites.
-import server/scenarios { CommandResult }
+import server/scenarios { CommandResult, read_file }
 import ../main {
   chart, lagoon, lagoon_tide, refusal, rising_tide, square, with_tool, write_sites, write_survey,
 }
@@ -11,6 +11,29 @@ test "the gap limit decides which triangles are kept" with scenarios {
     expect chart().stderr
       .contains("Triangles: 0, and 2 left blank for a gap over 30 m\nWarning: no three")
     expect chart("--max-gap 0").exit_code == 2
+  })
+}
+
+test "a repeated position is counted, and its shallowest depth makes the contours" with scenarios {
+  with_tool(() => {
+    write_survey(lagoon_tide, [
+      "05T09:00:00Z,-16.8000000,146.2000000,10",
+      "05T09:01:00Z,-16.8000000,146.2001876,10",
+      "05T09:02:00Z,-16.7998193,146.2000000,10",
+      "05T09:03:00Z,-16.7998193,146.2001876,10",
+      "05T09:04:00Z,-16.7999187,146.2000938,9",
+      "05T09:05:00Z,-16.7999187,146.2000938,2.5",
+      "05T09:06:00Z,-16.7999006,146.2006567,10",
+    ])
+    result = chart("-o chart.svg")
+    expect result.exit_code == 0 and result.stdout == ""
+    expect result.stderr.lines()[2..7] == [
+      "Corrected: 7, from 1.5 to 9 m deep",
+      "Repeats of a position, where the shallowest is used: 1",
+      "Triangles: 4, and 1 left blank for a gap over 30 m",
+      "Scale: 1:540, on a slate of 200x150 mm",
+      "Contours: 4, every 2 m",
+    ]
   })
 }
 
@@ -105,10 +128,49 @@ test "the report gives the sites and the legs between them" with scenarios {
   })
 }
 
+test "magnetic north is 000, and two sites at one spot have no bearing" with scenarios {
+  with_tool(() => {
+    write_survey(lagoon_tide, lagoon([]))
+    write_sites([
+      "Mooring,-16.7990964,146.2009381",
+      "Bommie,-16.7980121,146.2017824",
+      "Wall,-16.7981928,146.2008161",
+      "Shot line,-16.7990964,146.2009381",
+    ])
+    result = chart("-o chart.svg --sites sites --variation -7.2")
+    expect result.exit_code == 0 and result.stdout == ""
+    expect result.stderr.lines().last_items(12) == [
+      "Site A: Mooring",
+      "Site B: Bommie",
+      "Site C: Wall",
+      "Site D: Shot line",
+      "Magnetic, variation 7.2°W",
+      "Leg   Out   Back  Distance",
+      "A-B   044°  224°     150 m",
+      "A-C   000°  180°     101 m",
+      "A-D   -     -          0 m",
+      "B-C   266°  086°     105 m",
+      "B-D   224°  044°     150 m",
+      "C-D   180°  000°     101 m",
+    ]
+  })
+}
+
 test "a site that's far from the survey is refused" with scenarios {
   with_tool(() => {
     write_sites(["Typo,0,10"])
     expect chart("--sites sites")
       == refusal(1, "the site on line 2 is over 100 km from the middle of the survey")
+  })
+}
+
+test "a site in the wrong hemisphere is refused by its own line, and no chart is saved"
+    with scenarios {
+  with_tool(() => {
+    write_survey(lagoon_tide, lagoon([]))
+    write_sites(["Mooring,-16.7990964,146.2009381", "Bommie,16.7990000,146.2010000"])
+    expect chart("-o chart.svg --sites sites")
+      == refusal(1, "the site on line 3 is over 100 km from the middle of the survey")
+    expect read_file("chart.svg") is none
   })
 }
