@@ -22,8 +22,7 @@ pub data Settings {
   interval: Interval,
   variation: Variation?,
   is_legend_short: Bool,
-  // Whether cleaning dropped a shallow spike.
-  are_shoals_removed: Bool,
+  is_shallow_spike_dropped: Bool,
 }
 
 // The shallows reach to the first contour that's at least 5 m deep.
@@ -126,8 +125,8 @@ pub fn Chart.new(charted: Survey, bed: Seabed, planned: [Site], settings: Settin
   }
 
   // If a shallow spike was dropped, the legend says so.
-  claim if succeeds and settings.are_shoals_removed {
-    any placed in result.legend { legend.warns_of_shoals(placed.entry) }
+  claim if succeeds and settings.is_shallow_spike_dropped {
+    any placed in result.legend { legend.warns_of_shallow_spike(placed.entry) }
   }
 
   site_points = planned.map(site => {
@@ -181,15 +180,15 @@ fn share_slate(
     any placed in result.0.legend { legend.warns_of_guess(placed.entry) }
   }
 
-  claim if succeeds and settings.are_shoals_removed {
-    any placed in result.0.legend { legend.warns_of_shoals(placed.entry) }
+  claim if succeeds and settings.is_shallow_spike_dropped {
+    any placed in result.0.legend { legend.warns_of_shallow_spike(placed.entry) }
   }
 
   key = Key {
     title: settings.title,
     level: settings.level,
     is_tide_guessed: charted.is_tide_guessed(),
-    are_shoals_removed: settings.are_shoals_removed,
+    is_shallow_spike_dropped: settings.is_shallow_spike_dropped,
     interval: settings.interval,
     shallows: settings.shallows(),
     max_gap: bed.max_gap * 10,

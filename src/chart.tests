@@ -39,7 +39,7 @@ fn chart_of(charted: Survey, site_places: [(Int, Int)]) -> Chart {
     interval: 2000,
     variation: none,
     is_legend_short: false,
-    are_shoals_removed: false,
+    is_shallow_spike_dropped: false,
   }
 
   planned = site_places.map(((x, y)) => Site { line: 2, name: "Site", position: position(x, y) })

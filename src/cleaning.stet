@@ -31,13 +31,13 @@ pub type Cleaned {
   // These are in line order.
   pub readonly dropped: List<Dropped> = [],
   // The shallow spikes among those, any of which might be real.
-  pub readonly shoals: List<Echo> = [],
+  pub readonly shallow_spikes: List<Echo> = [],
   // How many of the kept readings lacked the neighbours to be judged as spikes.
   pub readonly unchecked: Int = 0,
 }
   claim every gone in @dropped {
     if gone.reason is :shallow_spike {
-      any shoal in @shoals { shoal.reading.line == gone.line }
+      any spike in @shallow_spikes { spike.reading.line == gone.line }
     }
   }
 
@@ -66,15 +66,15 @@ pub fn Cleaned.new(log: [RawReading], tides: tide.Table, rules: Rules) -> Cleane
 
   // No shallow spike is dropped from water that a kept reading bears out.
   claim if succeeds {
-    every shoal in result.shoals {
-      every echo in result.kept { not bears_out(echo, shoal) }
+    every spike in result.shallow_spikes {
+      every echo in result.kept { not bears_out(echo, spike) }
     }
   }
 
   var cleaned = drop_unusable(log, tides, rules)
   check_keep(rules.keep, cleaned.kept)
   cleaned.drop_all(stray_fixes(cleaned.kept), rules.keep)
-  prove cleaned.shoals.first() is none
+  prove cleaned.shallow_spikes.first() is none
   cleaned.unchecked = count_unchecked(cleaned.kept)
   cleaned.drop_all(spikes(cleaned.kept, rules.spike), rules.keep)
   cleaned.dropped.sort_by_int(gone => gone.line)
@@ -88,7 +88,7 @@ pub fn Cleaned.count(self, reason: Reason) -> Int { @dropped.count(gone => gone.
 // Steps 1 and 2, which judge each reading by itself.
 fn drop_unusable(log: [RawReading], tides: tide.Table, rules: Rules) -> Cleaned {
   claim every line: Int { result.mentions(line) == log.count(raw => raw.line == line) }
-  claim result.shoals.size == 0
+  claim result.shallow_spikes.size == 0
 
   var cleaned = Cleaned {}
   for done, raw in log {
@@ -169,8 +169,9 @@ fn spikes(echoes: [Echo], spike: Int) -> List<Reason?> {
 }
 
 fn spike_at(index: Int, others: Witnesses, spike: Int) -> Reason? {
-  if track.is_pit(others.echoes, index, spike) { return :deep_spike }
-  if track.is_peak(others.echoes, index, spike) and not others.bear_out(index) {
+  if track.is_deeper_than_neighbours(others.echoes, index, spike) { return :deep_spike }
+  if track.is_shallower_than_neighbours(others.echoes, index, spike)
+      and not others.bear_out(index) {
     return :shallow_spike
   }
 
@@ -197,17 +198,17 @@ fn Cleaned.drop_all(edit self, reasons: [Reason?], keep: Set<Int>) {
     }
   }
 
-  // Each echo that stays, and each new shoal, had that verdict.
+  // Each echo that stays, and each new shallow spike, had that verdict.
   claim every left in @kept {
     any i, echo in old @kept {
       identical(left, echo) and (reasons[i] is none or keep.has(echo.reading.line))
     }
   }
 
-  claim if (old @shoals).size == 0 {
-    every shoal in @shoals {
+  claim if (old @shallow_spikes).size == 0 {
+    every spike in @shallow_spikes {
       any i, echo in old @kept {
-        identical(shoal, echo) and reasons[i] == :shallow_spike and not keep.has(echo.reading.line)
+        identical(spike, echo) and reasons[i] == :shallow_spike and not keep.has(echo.reading.line)
       }
     }
   }
@@ -222,7 +223,7 @@ fn Cleaned.drop_all(edit self, reasons: [Reason?], keep: Set<Int>) {
 
     if reasons[index] is some(reason) and not keep.has(echo.reading.line) {
       @dropped.push(Dropped { line: echo.reading.line, reason })
-      if reason is :shallow_spike { @shoals.push(echo) }
+      if reason is :shallow_spike { @shallow_spikes.push(echo) }
     } else {
       @kept.push(echo)
     }

@@ -65,7 +65,7 @@ test "a slate that has room for the full legend has room for the short one" (
   height: Narrow,
   title_words: WordCount,
   is_tide_guessed: Bool,
-  are_shoals_removed: Bool,
+  is_shallow_spike_dropped: Bool,
   heights: List<Height?>,
 ) {
   slate = Slate { width, height }
@@ -73,7 +73,7 @@ test "a slate that has room for the full legend has room for the short one" (
     title: "Reef ".repeat(title_words),
     level: 0,
     is_tide_guessed,
-    are_shoals_removed,
+    is_shallow_spike_dropped,
     interval: 2000,
     shallows: 6000,
     max_gap: 30_000,

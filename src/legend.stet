@@ -28,7 +28,9 @@ pub spec fn warns_of_guess(entry: Entry) -> Bool {
   entry is :notes(lines) and lines.has("Tide partly guessed")
 }
 
-pub spec fn warns_of_shoals(entry: Entry) -> Bool {
+// Only the slate calls a shallow spike a lone shoal. In the code, a shoal is what shoals.stet
+// finds.
+pub spec fn warns_of_shallow_spike(entry: Entry) -> Bool {
   entry is :notes(lines) and lines.has("Lone shoals removed")
 }
 
@@ -56,7 +58,7 @@ pub data Key {
   title: Text,
   level: Int,
   is_tide_guessed: Bool,
-  are_shoals_removed: Bool,
+  is_shallow_spike_dropped: Bool,
   interval: Int,
   shallows: Int,
   max_gap: Int,
@@ -73,14 +75,14 @@ pub fn Key.entries(self) -> List<Entry> {
     any entry in result { warns_of_guess(entry) }
   }
 
-  claim if @are_shoals_removed {
-    any entry in result { warns_of_shoals(entry) }
+  claim if @is_shallow_spike_dropped {
+    any entry in result { warns_of_shallow_spike(entry) }
   }
 
   title = Entry.title(wrap(@title, title_width))
   var depths = level_lines(@level)
   if @is_tide_guessed { depths.push("Tide partly guessed") }
-  if @are_shoals_removed { depths.push("Lone shoals removed") }
+  if @is_shallow_spike_dropped { depths.push("Lone shoals removed") }
   if @is_short { return [title, :scale_and_north, :notes(depths)] }
 
   depths.push("Contours every {metres_text(@interval)} m")

@@ -204,7 +204,7 @@ fn run(options: Options) {
     interval: options.interval.units * 100,
     variation: options.variation,
     is_legend_short: options.short_legend,
-    are_shoals_removed: dropped.any(gone => gone.reason is :shallow_spike),
+    is_shallow_spike_dropped: dropped.any(gone => gone.reason is :shallow_spike),
   }
 
   drawn = Chart(charted, bed, planned, settings) catch e {

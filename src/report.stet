@@ -43,7 +43,7 @@ fn drops(cleaned: Cleaned) -> List<Text> {
     "Dropped: {reasons.sum(reason => cleaned.count(reason))} ({counts_text(cleaned, reasons)})",
     "Kept unchecked, for lack of neighbours: {cleaned.unchecked}",
   ]
-  if cleaned.shoals.min_by(shoal => shoal.depth) is some(least) {
+  if cleaned.shallow_spikes.min_by(spike => spike.depth) is some(least) {
     lines.push(
       "Shallowest spike dropped: {metres_text(least.depth)} m, on line {least.reading.line}"
     )

@@ -39,7 +39,7 @@ pub fn is_stray(echoes: [Echo], index: Int) -> Bool {
 }
 
 // Whether the echo is over `spike` millimetres deeper than both its neighbours.
-pub fn is_pit(echoes: [Echo], index: Int, spike: Int) -> Bool {
+pub fn is_deeper_than_neighbours(echoes: [Echo], index: Int, spike: Int) -> Bool {
   require 0 <= index < echoes.size
 
   (before, after) = neighbours(echoes, index) else return false
@@ -47,7 +47,7 @@ pub fn is_pit(echoes: [Echo], index: Int, spike: Int) -> Bool {
 }
 
 // Whether the echo is over `spike` millimetres shallower than both its neighbours.
-pub fn is_peak(echoes: [Echo], index: Int, spike: Int) -> Bool {
+pub fn is_shallower_than_neighbours(echoes: [Echo], index: Int, spike: Int) -> Bool {
   require 0 <= index < echoes.size
 
   (before, after) = neighbours(echoes, index) else return false

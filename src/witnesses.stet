@@ -6,8 +6,8 @@
 import ./space { Location, are_within, metre }
 import ./track { Echo }
 
-pub spec fn bears_out(witness: Echo, shoal: Echo) -> Bool {
-  are_within(5, witness.at, shoal.at) and witness.depth - shoal.depth <= 1000
+pub spec fn bears_out(witness: Echo, suspect: Echo) -> Bool {
+  are_within(5, witness.at, suspect.at) and witness.depth - suspect.depth <= 1000
 }
 
 pub spec fn is_borne_out(echoes: [Echo], index: Int) -> Bool {

@@ -96,8 +96,8 @@ def clean(log, draft, max_depth, spike, keep):
     counts = {reason: list(gone.values()).count(reason) for reason in REASONS}
     report = f"Dropped: {sum(counts.values())} ({', '.join(f'{reason} {n}' for reason, n in counts.items())})\n"
     report += f"Kept unchecked, for lack of neighbours: {len(echoes) - len(with_neighbours(echoes))}\n"
-    if shoals := [(echo.depth / 1000, echo.line) for echo in echoes if gone.get(echo.line) == "shallow spike"]:
-        report += "Shallowest spike dropped: {:g} m, on line {}\n".format(*min(shoals))
+    if spikes := [(echo.depth / 1000, echo.line) for echo in echoes if gone.get(echo.line) == "shallow spike"]:
+        report += "Shallowest spike dropped: {:g} m, on line {}\n".format(*min(spikes))
     return gone, report
 
 

@@ -129,7 +129,7 @@ test "a deep spike is over the limit from both neighbours, and a step isn't repe
   })
 }
 
-test "a lone shoal is dropped and reported, and one of two readings stays" with scenarios {
+test "a shallow spike is dropped and reported, and one of two readings stays" with scenarios {
   with_tool(() => {
     write_survey(steady_tide, noisy_track())
     expect tide_lines(chart("--clean"))[1..] == [
@@ -149,7 +149,7 @@ test "the shallowest spike is given at its corrected depth, and a tie goes to th
   })
 }
 
-test "a later pass bears out a shoal, by its depth after the tide" with scenarios {
+test "a later pass bears out a shallow reading, by its depth after the tide" with scenarios {
   with_tool(() => {
     later: List<Text> = [
       "05T12:00:00Z,-16.76503,146.2621,7", "05T12:01:00Z,-16.76503,146.2624,6.001",
@@ -165,7 +165,8 @@ test "a later pass bears out a shoal, by its depth after the tide" with scenario
   })
 }
 
-test "the slate says that lone shoals were removed exactly when one was" with scenarios {
+test "the slate says `Lone shoals removed` exactly when a shallow spike was dropped"
+    with scenarios {
   (depths, is_removed) =
     each(("9 6.999 9", true), ("9 7 9", false), ("9 20 9", false), ("9 0 9", false))
   with_tool(() => {

@@ -156,7 +156,7 @@ test "a short legend needs one site to list sites, and two for legs" with scenar
   })
 }
 
-test "a short legend still warns of a guessed tide and of lone shoals" with scenarios {
+test "a short legend still warns of a guessed tide and of a dropped shallow spike" with scenarios {
   (is_guessed, is_cleaned) = (each(false, true), each(false, true))
   with_tool(() => {
     write_survey(if is_guessed { guessed_tide } else { steady_tide }, noisy_track())
