@@ -90,7 +90,7 @@ pub fn settle(charted: Survey, view: View, dots: [Rect]) -> List<Figure> {
   placing.choose(bids_of(charted, view), dots, view.frame)
 }
 
-// Every sounding bids for room for the longest number, since its figure may show a neighbor's
+// Every sounding bids for room for the longest number, since its figure may show a neighbour's
 // depth.
 fn bids_of(charted: Survey, view: View) -> List<Bid> {
   proved require every sounding in charted.soundings { view.shows(sounding.at) }

@@ -181,7 +181,7 @@ spec fn is_inside(spot: Spot, a: Point, b: Point, c: Point) -> Bool {
     and side(Spot.of(c), Spot.of(a), spot) >= 0
 }
 
-// A cut never strays out of its triangle, into a neighbor or into blank water.
+// A cut never strays out of its triangle, into a neighbour or into blank water.
 pub proof fn cuts_stay_inside(triangle: Triangle, level: Int) {
   spec a = triangle.a
   spec b = triangle.b

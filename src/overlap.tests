@@ -34,7 +34,7 @@ test "a fan that winds twice around its centre is refused, though its inner side
   expect not is_ruled_out(triangles_of(fan))
 }
 
-test "neighbors have to agree on the depths of the corners that they share" {
+test "neighbours have to agree on the depths of the corners that they share" {
   var square = triangles_of([[0, 0, 4, 0, 4, 4], [0, 0, 4, 4, 0, 4]])
   square[1].a.depth = 1
   expect not is_ruled_out(square)

@@ -7,10 +7,12 @@ pub data Row { time: Moment, height: Height }
 // Rows that are further apart than this are taken to be a high water and a low water.
 pub const longest_straight_step = 3h
 
-// Even where there's one tide a day, a high water and the next low are seldom further apart.
-const longest_likely_step = 18h
+// Rows that are further apart than this have a hole between them. Even where there's one tide a
+// day, a high water and the next low are seldom further apart.
+const longest_covered_step = 18h
 
-// The time strictly between two neighboring rows that are further apart than that.
+// The time strictly between two neighbouring rows that are further apart than
+// `longest_covered_step`.
 pub data Hole { start: Moment, end: Moment }
 
 // How much of its range the tide has covered after each sixth of the time from low to high water,
@@ -102,17 +104,17 @@ pub fn Table.covers(self, time: Moment) -> Bool {
 pub fn Table.hole_around(self, time: Moment) -> Hole? {
   later = try @end_of_step(time)
   (start, end) = (@rows[later - 1].time, @rows[later].time)
-  if end - start > longest_likely_step { Hole { start, end } } else { none }
+  if end - start > longest_covered_step { Hole { start, end } } else { none }
 }
 
-// If the time is strictly between two neighboring rows, returns the index of the later one.
+// If the time is strictly between two neighbouring rows, returns the index of the later one.
 fn Table.end_of_step(self, time: Moment) -> Int? {
   if time <= @start() or time >= @end() { return none }
   later = @rows.partition_point(row => row.time < time)
   if @rows[later].time == time { none } else { later }
 }
 
-// Returns the two neighboring rows that a time lies between, or none if it's outside the table.
+// Returns the two neighbouring rows that a time lies between, or none if it's outside the table.
 pub fn Table.rows_around(self, time: Moment) -> (Row, Row)? {
   claim (result is not none) == @covers(time)
   claim if result is some((earlier, later)) {
@@ -132,11 +134,11 @@ pub fn Table.rows_around(self, time: Moment) -> (Row, Row)? {
 pub fn Table.is_guess(self, time: Moment) -> Bool {
   later = @end_of_step(time) else return false
   step = @rows[later].time - @rows[later - 1].time
-  longest_straight_step < step <= longest_likely_step
+  longest_straight_step < step <= longest_covered_step
     and not (@may_turn_at(later - 1) and @may_turn_at(later))
 }
 
-// Whether a row can pass for a high or a low water. One with a close neighbor is just where a run
+// Whether a row can pass for a high or a low water. One with a close neighbour is just where a run
 // of hourly rows breaks off. The first and the last have to be taken on trust.
 fn Table.may_turn_at(self, at: Int) -> Bool {
   if at == 0 or at == @rows.size - 1 { return true }
