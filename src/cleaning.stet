@@ -83,7 +83,23 @@ pub fn Cleaned.new(log: [RawReading], tides: tide.Table, rules: Rules) -> Cleane
 
 pub fn Cleaned.readings(self) -> List<Reading> { @kept.map(echo => echo.reading) }
 
-pub fn Cleaned.count(self, reason: Reason) -> Int { @dropped.count(gone => gone.reason == reason) }
+// What the report and the slate need to know of the cleaning, without the readings that it kept.
+pub data Findings { dropped: List<Dropped>, shallowest_spike: Echo?, unchecked: Int }
+
+pub fn Cleaned.findings(self) -> Findings {
+  // No shallow spike is dropped without a word.
+  claim every gone in @dropped {
+    if gone.reason is :shallow_spike { result.shallowest_spike is not none }
+  }
+
+  Findings {
+    dropped: @dropped,
+    shallowest_spike: @shallow_spikes.min_by(spike => spike.depth),
+    unchecked: @unchecked,
+  }
+}
+
+pub fn Findings.count(self, reason: Reason) -> Int { @dropped.count(gone => gone.reason == reason) }
 
 // Steps 1 and 2, which judge each reading by itself.
 fn drop_unusable(log: [RawReading], tides: tide.Table, rules: Rules) -> Cleaned {

@@ -3,13 +3,14 @@ import cli
 import io
 import system
 import ./chart { Chart, Settings }
-import ./cleaning { Cleaned, Dropped, RawReading, Rules }
+import ./cleaning { NothingToKeep, Rules }
+import ./correction { Corrected, NothingLeft, SounderLog }
 import ./input
 import ./paper { Slate }
 import ./report
 import ./seabed { Seabed }
 import ./sites { Site, Variation }
-import ./survey { Reading, Survey }
+import ./survey { SurveyError }
 import ./svg
 import ./tide
 import ./units { DraftInMetres, HeightInMetres, millimetres }
@@ -143,49 +144,22 @@ fn refuse_an_input(option: Str, out: cli.File, options: Options) {
   }
 }
 
-type SounderLog = tidy(List<Reading>) | raw(List<RawReading>)
-
 fn load_log(options: Options) -> SounderLog {
   if options.clean { return :raw(load(options.readings, input.raw_readings)) }
   :tidy(load(options.readings, input.readings))
 }
 
-// The soundings to chart, and the report's lines on what became of the readings.
-data Corrected { charted: Survey, summary: List<Text>, dropped: List<Dropped> = [] }
-
-// Takes the log, so that its memory is free again before the triangles are made.
 fn correct(take log: SounderLog, tides: tide.Table, options: Options) -> Corrected {
-  match log {
-    :tidy(readings) => {
-      charted = survey_of(readings, tides, options)
-      summary = report.readings(readings.map(reading => reading.time), tides, charted)
-      Corrected { charted, summary }
+  correction.correct(log, tides, options.rules()) catch e {
+    match e {
+      NothingToKeep(missing) => {
+        message =
+          "--keep: line {missing.line} has no reading inside the tide table with a fix and a bottom"
+        fail Failure { trouble: :bad_option, message }
+      }
+      NothingLeft(left) => fail bad_input(options.readings, report.nothing_left(left.findings))
+      SurveyError(reason) => fail bad_input(options.readings, "{reason}")
     }
-    :raw(readings) => {
-      cleaned = clean(readings, tides, options)
-      charted = survey_of(cleaned.readings(), tides, options)
-      summary = report.readings(readings.map(reading => reading.time), tides, charted, cleaned)
-      Corrected { charted, summary, dropped: cleaned.dropped }
-    }
-  }
-}
-
-fn clean(log: [RawReading], tides: tide.Table, options: Options) -> Cleaned {
-  cleaned = Cleaned(log, tides, options.rules()) catch e {
-    message = "--keep: line {e.line} has no reading inside the tide table with a fix and a bottom"
-    fail Failure { trouble: :bad_option, message }
-  }
-
-  if cleaned.kept.is_empty() {
-    fail bad_input(options.readings, report.nothing_left(cleaned))
-  }
-
-  cleaned
-}
-
-fn survey_of(readings: [Reading], tides: tide.Table, options: Options) -> Survey {
-  Survey(readings, tides, millimetres(options.level), millimetres(options.draft)) catch e {
-    fail bad_input(options.readings, "{e}")
   }
 }
 
@@ -195,7 +169,8 @@ fn run(options: Options) {
   planned = if options.sites is some(file) { load(file, input.dive_sites) } else { List<Site>() }
   refuse_to_overwrite(options)
 
-  Corrected { charted, summary, dropped } = correct(log, tides, options)
+  corrected = correct(log, tides, options)
+  charted = corrected.charted
   bed = Seabed(charted.soundings, options.max_gap.units)
   settings = Settings {
     title: input.one_line(options.title),
@@ -204,7 +179,7 @@ fn run(options: Options) {
     interval: options.interval.units * 100,
     variation: options.variation,
     is_legend_short: options.short_legend,
-    is_shallow_spike_dropped: dropped.any(gone => gone.reason is :shallow_spike),
+    is_shallow_spike_dropped: corrected.is_shallow_spike_dropped(),
   }
 
   drawn = Chart(charted, bed, planned, settings) catch e {
@@ -215,7 +190,8 @@ fn run(options: Options) {
 
   // The list comes first, so that the old chart stays if it can't be written.
   if options.dropped is some(list) {
-    io.save_or_print(list.path(), add => add(report.dropped_csv(dropped))) catch e {
+    findings = corrected.findings else panic("--dropped needs --clean")
+    io.save_or_print(list.path(), add => add(report.dropped_csv(findings.dropped))) catch e {
       fail Failure { trouble: :unwritable, message: "couldn't write the dropped lines: {e}" }
     }
 
@@ -227,8 +203,10 @@ fn run(options: Options) {
     fail Failure { trouble: :unwritable, message: "couldn't write the chart: {e}" }
   }
 
-  lines =
-    summary + report.triangles(bed) + report.drawing(drawn, charted) + report.legs(planned, drawn)
+  lines = report.readings(corrected, tides)
+    + report.triangles(bed)
+    + report.drawing(drawn, charted)
+    + report.legs(planned, drawn)
   io.print_error(lines.join("\n"))
 }
 

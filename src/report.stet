@@ -1,7 +1,8 @@
 // Tells the team what became of their readings.
 import time { Timestamp }
 import ./chart { Chart }
-import ./cleaning { Cleaned, Dropped, Reason }
+import ./cleaning { Dropped, Findings, Reason }
+import ./correction { Corrected }
 import ./marks
 import ./seabed { Seabed }
 import ./sites { Site }
@@ -9,21 +10,15 @@ import ./survey { Survey }
 import ./tide
 import ./units { metres_text }
 
-// `times` has the time of every reading in the file.
-pub fn readings(
-  times: [Moment],
-  tides: tide.Table,
-  charted: Survey,
-  cleaned: Cleaned? = none,
-) -> List<Text> {
+pub fn readings(corrected: Corrected, tides: tide.Table) -> List<Text> {
+  charted = corrected.charted
   (least, greatest) = charted.depth_range()
-  left_out = if cleaned is some(log) { log.count(:outside_tides) } else { charted.outside_tides }
   var lines: List<Text> = [
-    "Readings: {times.size}",
-    "Left out, outside the tide table ({period_text(tides.start(), tides.end())}): {left_out}",
+    "Readings: {corrected.reading_count}",
+    "Left out, outside the tide table ({period_text(tides.start(), tides.end())}): {corrected.outside_tides.size}",
   ]
-  lines += holes(times, tides)
-  if cleaned is some(log) { lines += drops(log) }
+  lines += holes(corrected.outside_tides, tides)
+  if corrected.findings is some(findings) { lines += drops(findings) }
   lines.push(
     "Corrected: {charted.soundings.size}, from {metres_text(least)} to {metres_text(greatest)} m deep"
   )
@@ -37,13 +32,13 @@ pub fn readings(
   lines
 }
 
-fn drops(cleaned: Cleaned) -> List<Text> {
+fn drops(findings: Findings) -> List<Text> {
   reasons = Reason.all.filter(reason => reason is not :outside_tides)
   var lines: List<Text> = [
-    "Dropped: {reasons.sum(reason => cleaned.count(reason))} ({counts_text(cleaned, reasons)})",
-    "Kept unchecked, for lack of neighbours: {cleaned.unchecked}",
+    "Dropped: {reasons.sum(reason => findings.count(reason))} ({counts_text(findings, reasons)})",
+    "Kept unchecked, for lack of neighbours: {findings.unchecked}",
   ]
-  if cleaned.shallow_spikes.min_by(spike => spike.depth) is some(least) {
+  if findings.shallowest_spike is some(least) {
     lines.push(
       "Shallowest spike dropped: {metres_text(least.depth)} m, on line {least.reading.line}"
     )
@@ -52,8 +47,8 @@ fn drops(cleaned: Cleaned) -> List<Text> {
   lines
 }
 
-pub fn nothing_left(cleaned: Cleaned) -> Text {
-  "nothing to chart: {cleaned.dropped.size.with_noun("reading", "readings")}, and none is left ({counts_text(cleaned, Reason.all)})"
+pub fn nothing_left(findings: Findings) -> Text {
+  "nothing to chart: {findings.dropped.size.with_noun("reading", "readings")}, and none is left ({counts_text(findings, Reason.all)})"
 }
 
 pub fn dropped_csv(dropped: [Dropped]) -> Text {
@@ -62,8 +57,8 @@ pub fn dropped_csv(dropped: [Dropped]) -> Text {
   rows
 }
 
-fn counts_text(cleaned: Cleaned, reasons: [Reason]) -> Text {
-  reasons.map(reason => "{reason.words} {cleaned.count(reason)}").join(", ")
+fn counts_text(findings: Findings, reasons: [Reason]) -> Text {
+  reasons.map(reason => "{reason.words} {findings.count(reason)}").join(", ")
 }
 
 // Returns a line for each hole that has readings in it, in time order.

@@ -19,8 +19,8 @@ type Fate = trusted | guessed | left_out
 fn fate(rows: [tide.Row], time: Moment) -> Fate {
   tides = tide.Table(rows)
   taken = [reading_at(time)]
-  charted = Survey(taken, tides, 0) catch :all_outside_tides(_) { return :left_out }
-  is_warned = readings([time], tides, charted).any(line => line.starts_with("Warning"))
+  corrected = correction.as_logged(taken, tides, 0) catch :all_outside_tides(_) { return :left_out }
+  is_warned = readings(corrected, tides).any(line => line.starts_with("Warning"))
   if is_warned { :guessed } else { :trusted }
 }
 
@@ -64,5 +64,5 @@ test "the lines for the holes agree with a count by the calendar" (days: List<Da
   }
 
   wanted.push("Corrected: 1, from 0 to 0 m deep")
-  expect readings(taken.map(reading => reading.time), tides, Survey(taken, tides, 0)) == wanted
+  expect readings(correction.as_logged(taken, tides, 0), tides) == wanted
 }

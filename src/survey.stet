@@ -12,8 +12,6 @@ pub type Survey {
   pub readonly soundings: List<Sounding>,
   // Each sounding's line in the file. It's kept apart, since every triangle copies three soundings.
   lines: List<Int>,
-  // How many readings were left out because the tide table doesn't cover their time.
-  pub readonly outside_tides: Int,
   // How many of the soundings were corrected by a tide that's only a guess.
   pub readonly guessed_tides: Int,
 }
@@ -38,10 +36,6 @@ pub fn Survey.new(
   draft: Draft = 0,
 ) -> Survey {
   spec covered = readings.filter(reading => tides.covers(reading.time))
-  claim if succeeds {
-    result.outside_tides == readings.count(reading => not tides.covers(reading.time))
-  }
-
   claim if succeeds {
     result.guessed_tides == covered.count(reading => tides.is_guess(reading.time))
   }
@@ -83,7 +77,7 @@ pub fn Survey.new(
 
   guessed_tides = inside.count(reading => tides.is_guess(reading.time))
   lines = inside.map(reading => reading.line)
-  Survey { map, soundings, lines, outside_tides: readings.size - inside.size, guessed_tides }
+  Survey { map, soundings, lines, guessed_tides }
 }
 
 pub fn Survey.is_tide_guessed(self) -> Bool { @guessed_tides > 0 }

@@ -1,3 +1,7 @@
+import ./earth { Position }
+import ./plane { Point }
+import ./survey { Sounding }
+
 table Step     | length: Duration {
   hourly       | 1h
   high_to_low  | 372m
@@ -36,7 +40,8 @@ test "a reading is left out if it's before the table, after it or in a hole, and
     if is_kept { kept.push(line) }
   }
 
-  charted = Survey(readings, tide.Table(rows.reversed()), 0)
-  expect charted.soundings == kept.map(depth => Sounding { at: Point { x: 0, y: 0 }, depth })
-  expect charted.outside_tides == readings.size - kept.size
+  corrected = as_logged(readings, tide.Table(rows.reversed()), 0)
+  expect corrected.charted.soundings
+    == kept.map(depth => Sounding { at: Point { x: 0, y: 0 }, depth })
+  expect corrected.outside_tides.size == readings.size - kept.size
 }
