@@ -3,7 +3,7 @@ import cli
 import io
 import system
 import ./chart { Chart, Settings }
-import ./cleaning { NothingToKeep, Rules }
+import ./cleaning { Findings, NothingToKeep, Rules }
 import ./correction { Corrected, NothingLeft, SounderLog }
 import ./input
 import ./paper { Slate }
@@ -89,6 +89,18 @@ fn Options.rules(self) -> Rules {
   }
 }
 
+fn Options.settings(self, corrected: Corrected) -> Settings {
+  Settings {
+    title: input.one_line(@title),
+    slate: @slate,
+    level: millimetres(@level),
+    interval: @interval.units * 100,
+    variation: @variation,
+    is_legend_short: @short_legend,
+    is_shallow_spike_dropped: corrected.is_shallow_spike_dropped(),
+  }
+}
+
 table Trouble | exit_code: u8 {
   bad_input   | 1
   unreadable  | 2
@@ -108,14 +120,15 @@ fn bad_input(file: cli.File, reason: Str) -> Failure {
   Failure { trouble: :bad_input, message: "{file}: {reason}" }
 }
 
-fn refuse_to_overwrite(options: Options) {
-  if options.out is some(out) { refuse_an_input("--out", out, options) }
+// Refuses a command line on which an output would replace an input, or the other output.
+fn check_output_paths(options: Options) {
+  if options.out is some(out) { refuse_output_over_input("--out", out, options) }
   list = options.dropped else return
-  refuse_an_input("--dropped", list, options)
-  refuse_the_chart(list, options)
+  refuse_output_over_input("--dropped", list, options)
+  refuse_list_over_chart(list, options)
 }
 
-fn refuse_the_chart(list: cli.File, options: Options) {
+fn refuse_list_over_chart(list: cli.File, options: Options) {
   is_chart = is_same_place(list.path(), options.out?.path() else "/dev/stdout") catch e {
     fail Failure { trouble: :unwritable, message: "{e}" }
   }
@@ -131,7 +144,7 @@ fn is_same_place(first: Path, second: Path) -> Bool {
   io.is_within(first, second) and io.is_within(second, first)
 }
 
-fn refuse_an_input(option: Str, out: cli.File, options: Options) {
+fn refuse_output_over_input(option: Str, out: cli.File, options: Options) {
   for named in [some(options.readings), some(options.tides), options.sites] {
     file = named else continue
     is_input = io.is_same_file(out.path(), file.path()) catch e {
@@ -163,51 +176,37 @@ fn correct(take log: SounderLog, tides: tide.Table, options: Options) -> Correct
   }
 }
 
-fn run(options: Options) {
-  log = load_log(options)
-  tides = load(options.tides, input.tide_table)
-  planned = if options.sites is some(file) { load(file, input.dive_sites) } else { List<Site>() }
-  refuse_to_overwrite(options)
-
-  corrected = correct(log, tides, options)
-  charted = corrected.charted
-  bed = Seabed(charted.soundings, options.max_gap.units)
-  settings = Settings {
-    title: input.one_line(options.title),
-    slate: options.slate,
-    level: millimetres(options.level),
-    interval: options.interval.units * 100,
-    variation: options.variation,
-    is_legend_short: options.short_legend,
-    is_shallow_spike_dropped: corrected.is_shallow_spike_dropped(),
-  }
-
-  drawn = Chart(charted, bed, planned, settings) catch e {
-    fail Failure { trouble: :bad_input, message: "{e}" }
-  }
-
-  picture = svg.draw(drawn)
-
-  // The list comes first, so that the old chart stays if it can't be written.
+// The list comes first, so that the old chart stays if it can't be written.
+fn save_outputs(picture: Str, findings: Findings?, options: Options) {
   if options.dropped is some(list) {
-    findings = corrected.findings else panic("--dropped needs --clean")
-    io.save_or_print(list.path(), add => add(report.dropped_csv(findings.dropped))) catch e {
+    dropped = (findings else panic("--dropped needs --clean")).dropped
+    io.save_or_print(list.path(), add => add(report.dropped_csv(dropped))) catch e {
       fail Failure { trouble: :unwritable, message: "couldn't write the dropped lines: {e}" }
     }
 
     // A link between the two names may have led nowhere until now.
-    refuse_the_chart(list, options)
+    refuse_list_over_chart(list, options)
   }
 
   io.save_or_print(options.out?.path(), add => add(picture)) catch e {
     fail Failure { trouble: :unwritable, message: "couldn't write the chart: {e}" }
   }
+}
 
-  lines = report.readings(corrected, tides)
-    + report.triangles(bed)
-    + report.drawing(drawn, charted)
-    + report.legs(planned, drawn)
-  io.print_error(lines.join("\n"))
+fn run(options: Options) {
+  log = load_log(options)
+  tides = load(options.tides, input.tide_table)
+  planned = if options.sites is some(file) { load(file, input.dive_sites) } else { List<Site>() }
+  check_output_paths(options)
+
+  corrected = correct(log, tides, options)
+  bed = Seabed(corrected.charted.soundings, options.max_gap.units)
+  drawn = Chart(corrected.charted, bed, planned, options.settings(corrected)) catch e {
+    fail Failure { trouble: :bad_input, message: "{e}" }
+  }
+
+  save_outputs(svg.draw(drawn), corrected.findings, options)
+  io.print_error(report.text(corrected, tides, bed, planned, drawn))
 }
 
 fn main() -> u8 {

@@ -10,7 +10,21 @@ import ./survey { Survey }
 import ./tide
 import ./units { metres_text }
 
-pub fn readings(corrected: Corrected, tides: tide.Table) -> List<Text> {
+pub fn text(
+  corrected: Corrected,
+  tides: tide.Table,
+  bed: Seabed,
+  planned: [Site],
+  drawn: Chart,
+) -> Text {
+  lines = readings(corrected, tides)
+    + triangles(bed)
+    + drawing(drawn, corrected.charted)
+    + legs(planned, drawn)
+  lines.join("\n")
+}
+
+fn readings(corrected: Corrected, tides: tide.Table) -> List<Text> {
   charted = corrected.charted
   (least, greatest) = charted.depth_range()
   var lines: List<Text> = [
@@ -79,7 +93,7 @@ fn period_text(start: Moment, end: Moment) -> Text {
 
 fn hours_text(length: Duration) -> Text { "{length.seconds() / 3600}h" }
 
-pub fn triangles(bed: Seabed) -> List<Text> {
+fn triangles(bed: Seabed) -> List<Text> {
   var lines: List<Text> = [
     "Repeats of a position, where the shallowest is used: {bed.repeats}",
     "Triangles: {bed.triangles.size}, and {bed.too_wide} left blank for a gap over {metres_text(bed.max_gap * 10)} m",
@@ -119,7 +133,7 @@ pub fn drawing(drawn: Chart, charted: Survey) -> List<Text> {
   lines
 }
 
-pub fn legs(planned: [Site], drawn: Chart) -> List<Text> {
+fn legs(planned: [Site], drawn: Chart) -> List<Text> {
   variation = drawn.settings.variation
   all = sites.every_pair(planned, variation)
   var lines = List<Text>()
