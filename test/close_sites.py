@@ -2,24 +2,23 @@
 """Charts clusters of sites with $PROGRAM. A diver has to be able to follow each letter to its dot."""
 import itertools
 import math
-import os
 import random
 import re
-import subprocess
 from xml.etree import ElementTree
+
+import made_up
+import program
 
 SVG = "{http://www.w3.org/2000/svg}"
 DOT_RADIUS = 1.3
 noise = random.Random(1)
 
-
-def save(path, header, rows):
-    with open(path, "w") as out:
-        print(header, *rows, sep="\n", file=out)
-
-
-def position(x, y):
-    return f"{y / 110_574:.8f},{x / 111_319:.8f}"
+CENTRE = 0, 0
+TIDES = made_up.tide_table([(0, 0), (120, 0)])
+SLOPE = [
+    made_up.reading(60, made_up.position(CENTRE, x, y), 2 + x / 15 + y / 40)
+    for x, y in itertools.product(range(0, 401, 10), repeat=2)
+]
 
 
 def is_under(place, rect):
@@ -47,19 +46,14 @@ def warned_letters(count, spread):
     """Charts that many sites, in a square that many metres wide."""
     corner = noise.uniform(0, 400 - spread)
     places = [[corner + noise.uniform(0, spread) for _ in "xy"] for _ in range(count)]
-    save("sites.csv", "name,lat,lon", (f"Site,{position(*place)}" for place in places))
-    files = ["readings.csv", "--tides", "tides.csv", "--sites", "sites.csv"]
-    run = subprocess.run([os.environ["PROGRAM"], *files], capture_output=True, text=True, check=True)
-    warning = re.search(r"^Warning: .* dot .*: ([A-Z, ]+)$", run.stderr, re.MULTILINE)
+    sites = made_up.sites(made_up.position(CENTRE, x, y) for x, y in places)
+    svg, report = program.chart(SLOPE, TIDES, sites)
+    warning = re.search(r"^Warning: .* dot .*: ([A-Z, ]+)$", report, re.MULTILINE)
     warned = set(warning[1].split(", ")) if warning else set()
-    unwarned = unclear_letters(run.stdout) - warned
+    unwarned = unclear_letters(svg) - warned
     assert not unwarned, f"of {count} sites in {spread} m, {sorted(unwarned)} can't be followed, with no warning"
     return warned
 
-
-save("tides.csv", "time,height", ["2027-01-05T08:00:00Z,0", "2027-01-05T10:00:00Z,0"])
-grid = itertools.product(range(0, 401, 10), repeat=2)
-save("readings.csv", "time,lat,lon,depth", (f"2027-01-05T09:00:00Z,{position(x, y)},{2 + x / 15 + y / 40}" for x, y in grid))
 
 # A warning is no excuse where there's room. In one of these clusters there's none: D is 1 m from A,
 # so its line has to lead away from A, and on that side are a figure, B's dot and two letters.

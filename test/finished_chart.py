@@ -1,10 +1,8 @@
 #!/usr/bin/env python3
 """Charts several surveys with $PROGRAM, and checks the rules on each SVG itself."""
 import collections
-import csv
 import itertools
 import math
-import os
 import pathlib
 import random
 import re
@@ -13,23 +11,13 @@ import sys
 from xml.etree import ElementTree
 
 import made_up
+import program
 from plain_chart import Survey, fits, position, sides, turn
 
 EXAMPLE = pathlib.Path(__file__).resolve().parent.parent / "example"
 SVG = "{http://www.w3.org/2000/svg}"
 METRE = 10**8
 CENTIMETRE = 10**6
-
-
-def rows(path):
-    return list(csv.DictReader(open(path)))
-
-
-def save(path, table):
-    with open(path, "w") as out:
-        writer = csv.DictWriter(out, table[0].keys())
-        writer.writeheader()
-        writer.writerows(table)
 
 
 def exact(number):
@@ -246,24 +234,21 @@ def check_legs(lines, sites, dots, scale, variation):
 
 def check(tables, width, height, max_gap, interval, level="0", variation=None, is_crowded=False, is_short=False):
     readings, tides, sites = tables
-    for name, table in zip(("readings", "tides", "sites"), tables):
-        save(f"{name}.csv", table)
-    options = f"--slate {width}x{height} --max-gap {max_gap} --interval {interval}".split()
-    options += ["--level", level] if level != "0" else []
-    options += ["--variation", str(variation)] if variation is not None else []
-    options += ["--short-legend"] if is_short else []
-    files = ["readings.csv", "--tides", "tides.csv", "--sites", "sites.csv"]
-    run = subprocess.run([os.environ["PROGRAM"], *files, *options], capture_output=True, text=True, check=True)
+    options = f"--slate {width}x{height} --max-gap {max_gap} --interval {interval}"
+    options += f" --level {level}" if level != "0" else ""
+    options += f" --variation {variation}" if variation is not None else ""
+    options += " --short-legend" if is_short else ""
+    svg, report = program.chart(readings, tides, sites, options)
     survey = Survey(readings, tides, level)
     soundings = [(x / 100, y / 100, depth / 1000) for (x, y), depth in survey.soundings]
     triangles = [triangle for triangle in survey.triangles if fits(triangle, max_gap)]
-    assert len(soundings) < len(readings) and f"Z): {len(readings) - len(soundings)}\n" in run.stderr
+    assert len(soundings) < len(readings) and f"Z): {len(readings) - len(soundings)}\n" in report
 
-    root = ElementTree.fromstring(run.stdout)
+    root = ElementTree.fromstring(svg)
     part = {element.get("id"): element for element in root.iter()}
     assert (root.get("width"), root.get("height")) == (f"{width}mm", f"{height}mm")
-    assert set(re.findall(r'(?:fill|stroke)="([^"(]+)', run.stdout)) == {"black", "white", "none", "url"}
-    assert "opacity" not in run.stdout
+    assert set(re.findall(r'(?:fill|stroke)="([^"(]+)', svg)) == {"black", "white", "none", "url"}
+    assert "opacity" not in svg
     for left, top, right, bottom in map(box, root.iter(SVG + "rect")):
         assert 0 <= left <= right <= width and 0 <= top <= bottom <= height
 
@@ -296,13 +281,13 @@ def check(tables, width, height, max_gap, interval, level="0", variation=None, i
 
     dots = check_dots(part["sites"], [on_slate(x / 100, y / 100) for x, y in map(survey.point, sites)])
     badges = [box(rect) for rect in part["sites"].iter(SVG + "rect")]
-    check_hidden(run.stderr, survey, triangles, placed, numbers(part["figures"]), dots, badges)
+    check_hidden(report, survey, triangles, placed, numbers(part["figures"]), dots, badges)
     scale = scale_bar(part)
     assert math.isclose(scale * across, 1, rel_tol=1e-4), "the scale bar isn't true"
-    assert f"Scale: 1:{round(1000 / across):,}," in run.stderr
+    assert f"Scale: 1:{round(1000 / across):,}," in report
     legend = [text.text for text in part["legend"].iter(SVG + "text")]
     check_legs(legend, sites, dots, scale, variation or 0)
-    assert check_legs(run.stderr.splitlines(), sites, dots, scale, variation or 0) == math.comb(len(sites), 2)
+    assert check_legs(report.splitlines(), sites, dots, scale, variation or 0) == math.comb(len(sites), 2)
 
     assert all(legend[legend.index(site["name"]) - 1] == chr(ord("A") + i) for i, site in enumerate(sites))
     north = "True bearings" if variation is None else f"Magnetic, variation {abs(variation)}°{'EW'[variation < 0]}"
@@ -310,16 +295,16 @@ def check(tables, width, height, max_gap, interval, level="0", variation=None, i
     assert all(line in " ".join(legend) for line in (north, datum)), legend
     key = [f"Contours every {interval} m", f"{shallows / 1000:g} m or less", f"(gaps over {max_gap} m)"]
     assert all((line in " ".join(legend)) != is_short for line in key), legend
-    warned = re.findall(r"the tide is a guess for (\d+) reading", run.stderr)
+    warned = re.findall(r"the tide is a guess for (\d+) reading", report)
     assert warned == ([str(survey.guesses)] if survey.guesses else [])
     above_note = [above for above, line in itertools.pairwise(legend) if line == "Tide partly guessed"]
     assert above_note == ([datum] if survey.guesses else [])
-    return [depth for depth, _ in numbers(part["figures"])], [depth for depth, _ in numbers(part["labels"])], run.stderr
+    return [depth for depth, _ in numbers(part["figures"])], [depth for depth, _ in numbers(part["labels"])], report
 
 
 with open("example.csv", "w") as out:
     subprocess.run([sys.executable, EXAMPLE / "make_survey.py"], stdout=out, check=True)
-example = rows("example.csv"), rows(EXAMPLE / "tides.csv"), rows(EXAMPLE / "sites.csv")
+example = [program.load(path) for path in ("example.csv", EXAMPLE / "tides.csv", EXAMPLE / "sites.csv")]
 check(example, 200, 150, max_gap=35, interval=2)
 check(example, 100, 150, max_gap=15, interval=0.5, is_crowded=True)
 

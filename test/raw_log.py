@@ -2,18 +2,16 @@
 """Cleans random logs with $PROGRAM, and compares each with a slow, plain version of README.md's rules."""
 import collections
 import math
-import os
 import pathlib
 import random
-import subprocess
 from fractions import Fraction
 
 import made_up
+import program
 from plain_chart import in_space, position, seconds, tide_at
 
-COLUMNS = ["time", "latitude", "longitude", "depth"]
 REASONS = ["no fix", "no bottom", "stray fix", "deep spike", "shallow spike"]
-TIDES = [{"time": made_up.time(minutes), "height": height} for minutes, height in [(0, "0"), (5, "2.5"), (16, "1")]]
+TIDES = made_up.tide_table([(0, "0"), (5, "2.5"), (16, "1")])
 
 Echo = collections.namedtuple("Echo", "line time place depth")
 
@@ -21,18 +19,13 @@ Echo = collections.namedtuple("Echo", "line time place depth")
 def make_log(noise):
     """A slow boat that crosses its own track, with a bad receiver and a bad sounder."""
     centre = noise.choice([(-16.765, 146.262), (56.4, -5.5), (-16.8, 180), (0, 90), (89, 0)])
-    north, east = made_up.degree_lengths(centre[0])
     rows, time, x, y = [], -20, 0, 0
     for _ in range(300):
         time += noise.choice([0, 1, 1, 2, 2, 3, 5, 5, 10, 11, -3])
         x, y = 0.98 * x + noise.uniform(-9, 9), 0.98 * y + noise.uniform(-9, 9)
         jump = noise.choice([45, 55, 70, 4000]) if noise.random() < 0.08 else 0
-        row = {
-            "time": made_up.time(time / 60),
-            "latitude": f"{centre[0] + y / north:.7f}",
-            "longitude": f"{(centre[1] + (x + jump) / east + 180) % 360 - 180:.7f}",
-            "depth": f"{noise.uniform(1, 30) if noise.random() < 0.3 else 15:.0f}",
-        }
+        depth = round(noise.uniform(1, 30)) if noise.random() < 0.3 else 15
+        row = made_up.reading(time / 60, made_up.position(centre, x + jump, y), depth)
         if noise.random() < 0.04:
             row["latitude"], row["longitude"] = noise.choice([("0", "-0.0"), ("", "1"), ("1", "181"), ("nan", "1")])
         if noise.random() < 0.04:
@@ -101,36 +94,27 @@ def clean(log, draft, max_depth, spike, keep):
     return gone, report
 
 
-def csv_text(rows):
-    return "".join(",".join(map(str, row)) + "\n" for row in rows)
-
-
-def chart(rows, options):
-    pathlib.Path("readings.csv").write_text(csv_text([COLUMNS] + [row.values() for row in rows]))
-    command = [os.environ["PROGRAM"], "readings.csv", "--tides", "tides.csv", *options.split()]
-    return subprocess.run(command, capture_output=True, text=True, check=True)
-
-
 def check(noise):
     log = make_log(noise)
     draft, max_depth, spike = noise.choice(["0", "0.4"]), noise.choice([25, 200]), noise.choice([0.5, 2, 5])
     suspects = [line for line, reason in clean(log, draft, max_depth, spike, [])[0].items() if reason in REASONS[2:]]
     keep = noise.sample(suspects, 3)
-    gone, report = clean(log, draft, max_depth, spike, keep)
+    gone, on_cleaning = clean(log, draft, max_depth, spike, keep)
 
     options = f"--max-depth {max_depth} --spike {spike} --keep {','.join(map(str, keep))} --dropped dropped.csv"
-    cleaned = chart(log.values(), f"--draft {draft} --clean {options}")
-    assert pathlib.Path("dropped.csv").read_text() == csv_text([("line", "reason")] + sorted(gone.items()))
-    assert cleaned.stderr.startswith(f"Readings: {len(log)}\n")
-    assert f"Z): {list(gone.values()).count('outside tide table')}\n{report}Corrected" in cleaned.stderr
-    assert (">Lone shoals removed<" in cleaned.stdout) == ("shallow spike" in gone.values())
+    svg, report = program.chart(log.values(), TIDES, options=f"--draft {draft} --clean {options}")
+    listed = "line,reason\n" + "".join(f"{line},{reason}\n" for line, reason in sorted(gone.items()))
+    assert pathlib.Path("dropped.csv").read_text() == listed
+    assert report.startswith(f"Readings: {len(log)}\n")
+    assert f"Z): {list(gone.values()).count('outside tide table')}\n{on_cleaning}Corrected" in report
+    assert (">Lone shoals removed<" in svg) == ("shallow spike" in gone.values())
 
-    by_hand = chart([row for line, row in log.items() if line not in gone], f"--draft {draft}")
-    assert cleaned.stdout.split('<g id="legend"')[0] == by_hand.stdout.split('<g id="legend"')[0]
-    assert cleaned.stderr.split("Corrected")[1] == by_hand.stderr.split("Corrected")[1]
+    kept = [row for line, row in log.items() if line not in gone]
+    svg_by_hand, report_by_hand = program.chart(kept, TIDES, options=f"--draft {draft}")
+    assert svg.split('<g id="legend"')[0] == svg_by_hand.split('<g id="legend"')[0]
+    assert report.split("Corrected")[1] == report_by_hand.split("Corrected")[1]
     return gone.values()
 
 
-pathlib.Path("tides.csv").write_text(csv_text([["time", "height"]] + [row.values() for row in TIDES]))
 seen = {reason for seed in range(60) for reason in check(random.Random(seed))}
 assert seen == {"outside tide table", *REASONS}
