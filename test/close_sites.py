@@ -42,22 +42,34 @@ def unclear_letters(svg):
     return unclear
 
 
-def warned_letters(count, spread):
-    """Charts that many sites, in a square that many metres wide."""
+def cluster(count, spread):
+    """Returns the places of that many sites, to a centimetre, in a square that many metres wide."""
     corner = noise.uniform(0, 400 - spread)
-    places = [[corner + noise.uniform(0, spread) for _ in "xy"] for _ in range(count)]
+    return [tuple(round(corner + noise.uniform(0, spread), 2) for _ in "xy") for _ in range(count)]
+
+
+def warned_letters(places):
     sites = made_up.sites(made_up.position(CENTRE, x, y) for x, y in places)
     svg, report = program.chart(SLOPE, TIDES, sites)
     warning = re.search(r"^Warning: .* dot .*: ([A-Z, ]+)$", report, re.MULTILINE)
     warned = set(warning[1].split(", ")) if warning else set()
     unwarned = unclear_letters(svg) - warned
-    assert not unwarned, f"of {count} sites in {spread} m, {sorted(unwarned)} can't be followed, with no warning"
+    assert not unwarned, f"of the sites at {places}, {sorted(unwarned)} can't be followed, with no warning"
     return warned
 
 
-# A warning is no excuse where there's room. In one of these clusters there's none: D is 1 m from A,
-# so its line has to lead away from A, and on that side are a figure, B's dot and two letters.
-roomy = [warned_letters(count, spread) for count, spread in [(2, 1), (2, 15), (4, 30), (8, 100), (15, 400)] * 12]
-assert {index: letters for index, letters in enumerate(roomy) if letters} == {7: {"D"}}, roomy
-crowds = [warned_letters(count, spread) for count, spread in [(6, 40), (8, 20), (12, 30), (20, 60)] * 6]
-assert any(crowds), "no cluster was crowded enough to try the warning"
+# D has no room here. It's 1 m from A, so its line has to lead away from A, and on that side are a
+# figure, B's dot and two letters.
+HEMMED_IN = [(78.1, 92.49), (86.14, 79.22), (88.84, 69.99), (78.44, 91.6)]
+assert warned_letters(HEMMED_IN) == {"D"}
+
+# A warning is no excuse where there's room, as there is in all the other clusters of these sizes.
+drawn = [cluster(count, spread) for count, spread in [(2, 1), (2, 15), (4, 30), (8, 100), (15, 400)] * 12]
+roomy = [places for places in drawn if places != HEMMED_IN]
+assert len(roomy) == 59
+for places in roomy:
+    assert not warned_letters(places), f"the sites at {places} have room, but got a warning"
+
+crowds = [cluster(count, spread) for count, spread in [(6, 40), (8, 20), (12, 30), (20, 60)] * 6]
+warnings = [warned_letters(places) for places in crowds]
+assert any(warnings), "no cluster was crowded enough to try the warning"
