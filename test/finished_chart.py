@@ -1,6 +1,7 @@
 #!/usr/bin/env python3
 """Charts several surveys with $PROGRAM, and checks the rules on each SVG itself."""
 import collections
+import dataclasses
 import itertools
 import math
 import pathlib
@@ -20,6 +21,58 @@ METRE = 10**8
 CENTIMETRE = 10**6
 
 
+@dataclasses.dataclass
+class Options:
+    slate: tuple[int, int]
+    max_gap: float
+    interval: float
+    level: str = "0"
+    variation: float | None = None
+    is_short: bool = False
+
+    def command_line(self):
+        words = f"--slate {self.slate[0]}x{self.slate[1]} --max-gap {self.max_gap} --interval {self.interval}"
+        words += f" --level {self.level}" if self.level != "0" else ""
+        words += f" --variation {self.variation}" if self.variation is not None else ""
+        return words + (" --short-legend" if self.is_short else "")
+
+    def step(self):
+        """The interval in millimetres."""
+        return round(1000 * self.interval)
+
+    def shallows(self):
+        return math.ceil(5000 / self.step()) * self.step()
+
+    def datum(self):
+        return "Metres below datum" if self.level == "0" else f"Metres at a {self.level} m tide"
+
+
+class Chart:
+    """What the program drew and reported for a survey, beside the plain version of that survey."""
+
+    def __init__(self, tables, options):
+        self.readings, tides, self.sites = tables
+        self.options = options
+        self.svg, self.report = program.chart(*tables, options.command_line())
+
+        self.root = ElementTree.fromstring(self.svg)
+        self.part = {element.get("id"): element for element in self.root.iter()}
+        self.transform = [float(number) for number in self.part["water"].get("transform")[7:-1].split()]
+        self.figures, self.labels = numbers(self.part["figures"]), numbers(self.part["labels"])
+        self.dots = [(float(dot.get("cx")), float(dot.get("cy"))) for dot in self.part["sites"].iter(SVG + "circle")]
+        self.legend = [text.text for text in self.part["legend"].iter(SVG + "text")]
+
+        self.survey = Survey(self.readings, tides, options.level)
+        self.triangles = [triangle for triangle in self.survey.triangles if fits(triangle, options.max_gap)]
+        self.soundings = [(x / 100, y / 100, depth / 1000) for (x, y), depth in self.survey.soundings]
+        self.placed = [(*self.on_slate(x, y), depth) for x, y, depth in self.soundings]
+
+    def on_slate(self, x, y):
+        """Turns metres on the map into millimetres on the slate."""
+        across, _, _, down, x0, y0 = self.transform
+        return x0 + across * x, y0 + down * y
+
+
 def exact(number):
     whole, _, fraction = number.partition(".")
     return int(whole + fraction.ljust(8, "0"))
@@ -32,7 +85,7 @@ def path_lines(path):
     ]
 
 
-def check_contours(lines, soundings, max_gap):
+def check_gaps_and_crossings(lines, soundings, max_gap):
     cells = collections.defaultdict(list)
     for line in lines:
         for a, b in zip(line, line[1:]):
@@ -177,29 +230,29 @@ def offset(start, end):
     return ((to_longitude - from_longitude + 180) % 360 - 180) * east, (to_latitude - from_latitude) * north
 
 
-def check_dots(group, places):
+def check_dots(chart):
     """Each site's dot is at its place, and a line leads from there to its own letter."""
-    dots = [(float(dot.get("cx")), float(dot.get("cy"))) for dot in group.iter(SVG + "circle")]
-    shapes = (group.iter(SVG + name) for name in ("path", "rect", "text"))
-    for i, (place, dot, leader, badge, letter) in enumerate(zip(places, dots, *shapes, strict=True)):
+    places = [chart.on_slate(x / 100, y / 100) for x, y in map(chart.survey.point, chart.sites)]
+    shapes = (chart.part["sites"].iter(SVG + name) for name in ("path", "rect", "text"))
+    for i, (place, dot, leader, badge, letter) in enumerate(zip(places, chart.dots, *shapes, strict=True)):
         assert math.dist(dot, place) < 0.003, f"site {i} is at {dot}, and not at {place}"
         start, end = ((x / METRE, y / METRE) for x, y in path_lines(leader)[0])
         assert start == dot and math.dist(end, centre(box(badge))) < 0.002
         assert letter.text == chr(ord("A") + i) and abs(float(letter.get("x")) - end[0]) < 0.002
-    return dots
 
 
-def check_hidden(report, survey, triangles, placed, figures, dots, badges):
+def check_hidden(chart):
     """The report warns of just the shoals that are under a dot or a letter, or in no triangle."""
-    corners = {corner for triangle in triangles for corner in triangle}
+    corners = {corner for triangle in chart.triangles for corner in triangle}
+    badges = [box(rect) for rect in chart.part["sites"].iter(SVG + "rect")]
     hidden = []
-    for (point, depth), line, (x, y, _) in zip(survey.soundings, survey.lines, placed, strict=True):
-        said, _ = min(figures, key=lambda figure: (math.dist(centre(figure[1]), (x, y)), -figure[0]))
-        is_under_dot = any(math.dist(dot, (x, y)) <= 1.3 for dot in dots)
+    for (point, depth), line, (x, y, _) in zip(chart.survey.soundings, chart.survey.lines, chart.placed, strict=True):
+        said, _ = min(chart.figures, key=lambda figure: (math.dist(centre(figure[1]), (x, y)), -figure[0]))
+        is_under_dot = any(math.dist(dot, (x, y)) <= 1.3 for dot in chart.dots)
         is_under_letter = any(left <= x <= right and top <= y <= bottom for left, top, right, bottom in badges)
         if round(1000 * said) > depth + 2000 and (is_under_dot or is_under_letter or point not in corners):
             hidden.append((depth, line))
-    warned = re.findall(r"hides shallow water at (\S+) readings?, the shallowest (\S+) m on line (\d+):", report)
+    warned = re.findall(r"hides shallow water at (\S+) readings?, the shallowest (\S+) m on line (\d+):", chart.report)
     wanted = [(f"{len(hidden):,}", f"{depth / 1000:.10g}", str(line)) for depth, line in sorted(hidden)[:1]]
     assert warned == wanted, f"the report warns of {warned}, but the slate hides {wanted}"
 
@@ -215,8 +268,9 @@ def scale_bar(part):
     return float(number) * {"m": 1, "km": 1000}[unit] / (right - left)
 
 
-def check_legs(lines, sites, dots, scale, variation):
+def check_legs(lines, chart):
     """The slate agrees with the sea, and swimming a bearing for its distance arrives at the site."""
+    sites, dots, scale, variation = chart.sites, chart.dots, scale_bar(chart.part), chart.options.variation or 0
     legs = [found.groups() for line in lines if (found := re.fullmatch(r"(.)-(.) +(\d+)° +(\d+)° +(\d+) m", line))]
     pairs = [(ord(start) - ord("A"), ord(end) - ord("A")) for start, end, *_ in legs]
     assert pairs in (list(itertools.combinations(range(len(sites)), 2)), list(itertools.pairwise(range(len(sites)))))
@@ -232,90 +286,105 @@ def check_legs(lines, sites, dots, scale, variation):
     return len(legs)
 
 
-def check(tables, width, height, max_gap, interval, level="0", variation=None, is_crowded=False, is_short=False):
-    readings, tides, sites = tables
-    options = f"--slate {width}x{height} --max-gap {max_gap} --interval {interval}"
-    options += f" --level {level}" if level != "0" else ""
-    options += f" --variation {variation}" if variation is not None else ""
-    options += " --short-legend" if is_short else ""
-    svg, report = program.chart(readings, tides, sites, options)
-    survey = Survey(readings, tides, level)
-    soundings = [(x / 100, y / 100, depth / 1000) for (x, y), depth in survey.soundings]
-    triangles = [triangle for triangle in survey.triangles if fits(triangle, max_gap)]
-    assert len(soundings) < len(readings) and f"Z): {len(readings) - len(soundings)}\n" in report
-
-    root = ElementTree.fromstring(svg)
-    part = {element.get("id"): element for element in root.iter()}
-    assert (root.get("width"), root.get("height")) == (f"{width}mm", f"{height}mm")
-    assert set(re.findall(r'(?:fill|stroke)="([^"(]+)', svg)) == {"black", "white", "none", "url"}
-    assert "opacity" not in svg
-    for left, top, right, bottom in map(box, root.iter(SVG + "rect")):
+def check_slate(chart):
+    """It's the size that was asked for, in black and white, and nothing on it overlaps or falls off."""
+    width, height = chart.options.slate
+    assert (chart.root.get("width"), chart.root.get("height")) == (f"{width}mm", f"{height}mm")
+    assert set(re.findall(r'(?:fill|stroke)="([^"(]+)', chart.svg)) == {"black", "white", "none", "url"}
+    assert "opacity" not in chart.svg
+    for left, top, right, bottom in map(box, chart.root.iter(SVG + "rect")):
         assert 0 <= left <= right <= width and 0 <= top <= bottom <= height
+    assert all(5 < x < width - 5 and 5 < y < height - 5 for x, y, _ in chart.placed)
 
-    lines = [line for path in part["contours"] for line in path_lines(path)]
-    assert len(lines) >= 18 / interval
-    check_contours(lines, soundings, max_gap)
-    step = round(1000 * interval)
-    levels = contour_levels(lines, survey, triangles, step)
-    widths = [float(path.get("stroke-width")) for path in part["contours"]]
-    assert [width > min(widths) for width in widths] == [level % (5 * step) == 0 for level in levels]
-    shallows = math.ceil(5000 / step) * step
-    check_stipple(part, survey, triangles, shallows)
-
-    across, skew, slant, down, x0, y0 = map(float, part["water"].get("transform")[7:-1].split())
-    assert across == -down > 0 == skew == slant
-
-    def on_slate(x, y):
-        return x0 + across * x, y0 + down * y
-
-    placed = [(*on_slate(x, y), depth) for x, y, depth in soundings]
-    assert all(5 < x < width - 5 and 5 < y < height - 5 for x, y, _ in placed)
-    check_figures(numbers(part["figures"]), placed)
-    drawn = [[on_slate(x / METRE, y / METRE) for x, y in line] for line in lines]
-    check_labels(numbers(part["labels"]), list(zip(levels, drawn)))
-    assert is_crowded or len(part["labels"]) > 0, "no contour has a label"
-
-    boxes = [box(rect) for name in ("figures", "labels", "sites") for rect in part[name].iter(SVG + "rect")]
+    boxes = [box(rect) for name in ("figures", "labels", "sites") for rect in chart.part[name].iter(SVG + "rect")]
     for a, b in itertools.combinations(boxes, 2):
         assert a[2] <= b[0] or b[2] <= a[0] or a[3] <= b[1] or b[3] <= a[1], "two labels overlap"
 
-    dots = check_dots(part["sites"], [on_slate(x / 100, y / 100) for x, y in map(survey.point, sites)])
-    badges = [box(rect) for rect in part["sites"].iter(SVG + "rect")]
-    check_hidden(report, survey, triangles, placed, numbers(part["figures"]), dots, badges)
-    scale = scale_bar(part)
-    assert math.isclose(scale * across, 1, rel_tol=1e-4), "the scale bar isn't true"
-    assert f"Scale: 1:{round(1000 / across):,}," in report
-    legend = [text.text for text in part["legend"].iter(SVG + "text")]
-    check_legs(legend, sites, dots, scale, variation or 0)
-    assert check_legs(report.splitlines(), sites, dots, scale, variation or 0) == math.comb(len(sites), 2)
 
-    assert all(legend[legend.index(site["name"]) - 1] == chr(ord("A") + i) for i, site in enumerate(sites))
+def check_tides(chart):
+    """The report counts the readings that are left out or rest on a guess, and the slate notes a guess."""
+    left_out, guesses = len(chart.readings) - len(chart.soundings), chart.survey.guesses
+    assert left_out > 0 and f"Z): {left_out}\n" in chart.report
+    warned = re.findall(r"the tide is a guess for (\d+) reading", chart.report)
+    assert warned == ([str(guesses)] if guesses else [])
+    above_note = [above for above, line in itertools.pairwise(chart.legend) if line == "Tide partly guessed"]
+    assert above_note == ([chart.options.datum()] if guesses else [])
+
+
+def check_contours(chart):
+    lines = [line for path in chart.part["contours"] for line in path_lines(path)]
+    assert len(lines) >= 18 / chart.options.interval
+    check_gaps_and_crossings(lines, chart.soundings, chart.options.max_gap)
+    step = chart.options.step()
+    levels = contour_levels(lines, chart.survey, chart.triangles, step)
+    widths = [float(path.get("stroke-width")) for path in chart.part["contours"]]
+    assert [width > min(widths) for width in widths] == [level % (5 * step) == 0 for level in levels]
+    drawn = [[chart.on_slate(x / METRE, y / METRE) for x, y in line] for line in lines]
+    check_labels(chart.labels, list(zip(levels, drawn)))
+
+
+def check_scale(chart):
+    across, skew, slant, down, _, _ = chart.transform
+    assert across == -down > 0 == skew == slant
+    assert math.isclose(scale_bar(chart.part) * across, 1, rel_tol=1e-4), "the scale bar isn't true"
+    assert f"Scale: 1:{round(1000 / across):,}," in chart.report
+
+
+def check_sites(chart):
+    """Each site has its dot and its name, and the report has every leg."""
+    check_dots(chart)
+    check_legs(chart.legend, chart)
+    assert check_legs(chart.report.splitlines(), chart) == math.comb(len(chart.sites), 2)
+    for i, site in enumerate(chart.sites):
+        assert chart.legend[chart.legend.index(site["name"]) - 1] == chr(ord("A") + i)
+
+
+def check_legend(chart):
+    options, text = chart.options, " ".join(chart.legend)
+    variation = options.variation
     north = "True bearings" if variation is None else f"Magnetic, variation {abs(variation)}°{'EW'[variation < 0]}"
-    datum = "Metres below datum" if level == "0" else f"Metres at a {level} m tide"
-    assert all(line in " ".join(legend) for line in (north, datum)), legend
-    key = [f"Contours every {interval} m", f"{shallows / 1000:g} m or less", f"(gaps over {max_gap} m)"]
-    assert all((line in " ".join(legend)) != is_short for line in key), legend
-    warned = re.findall(r"the tide is a guess for (\d+) reading", report)
-    assert warned == ([str(survey.guesses)] if survey.guesses else [])
-    above_note = [above for above, line in itertools.pairwise(legend) if line == "Tide partly guessed"]
-    assert above_note == ([datum] if survey.guesses else [])
-    return [depth for depth, _ in numbers(part["figures"])], [depth for depth, _ in numbers(part["labels"])], report
+    assert north in text and options.datum() in text, text
+    key = [
+        f"Contours every {options.interval} m",
+        f"{options.shallows() / 1000:g} m or less",
+        f"(gaps over {options.max_gap} m)",
+    ]
+    assert all((line in text) != options.is_short for line in key), text
+
+
+def checked(tables, options, may_lack_labels=False):
+    chart = Chart(tables, options)
+    check_slate(chart)
+    check_scale(chart)
+    check_tides(chart)
+    check_contours(chart)
+    assert may_lack_labels or chart.labels, "no contour has a label"
+    check_stipple(chart.part, chart.survey, chart.triangles, options.shallows())
+    check_figures(chart.figures, chart.placed)
+    check_sites(chart)
+    check_hidden(chart)
+    check_legend(chart)
+    return chart
+
+
+def depths(found):
+    return [depth for depth, _ in found]
 
 
 with open("example.csv", "w") as out:
     subprocess.run([sys.executable, EXAMPLE / "make_survey.py"], stdout=out, check=True)
 example = [program.load(path) for path in ("example.csv", EXAMPLE / "tides.csv", EXAMPLE / "sites.csv")]
-check(example, 200, 150, max_gap=35, interval=2)
-check(example, 100, 150, max_gap=15, interval=0.5, is_crowded=True)
+checked(example, Options((200, 150), max_gap=35, interval=2))
+checked(example, Options((100, 150), max_gap=15, interval=0.5), may_lack_labels=True)
 
-_, _, report = check(example, 150, 100, max_gap=30, interval=2, is_short=True)
+report = checked(example, Options((150, 100), max_gap=30, interval=2, is_short=True)).report
 assert "Scale: 1:4,800," in report and "only has room for the leg from each site to the next" in report
 
-figures, labels, _ = check(made_up.drying_flat(), 300, 250, max_gap=25, interval=2, variation=-12.5)
-assert min(figures) < 0 < max(figures) and min(labels) <= 0
-figures, _, _ = check(made_up.drying_flat(), 210, 297, max_gap=18.5, interval=3, level="-9.25", variation=7)
-assert min(figures) < -10 and max(figures) > 10
-figures, _, _ = check(made_up.deep_bank(), 360, 260, max_gap=800, interval=100, level="1.5", variation=12)
-assert min(figures) < 100 and max(figures) > 1000
-check(made_up.three_days(), 300, 250, max_gap=25, interval=2)
-check(made_up.three_days(), 120, 180, max_gap=25, interval=2, level="1.5", variation=-12.5, is_short=True)
+flat = checked(made_up.drying_flat(), Options((300, 250), max_gap=25, interval=2, variation=-12.5))
+assert min(depths(flat.figures)) < 0 < max(depths(flat.figures)) and min(depths(flat.labels)) <= 0
+flat = checked(made_up.drying_flat(), Options((210, 297), max_gap=18.5, interval=3, level="-9.25", variation=7))
+assert min(depths(flat.figures)) < -10 and max(depths(flat.figures)) > 10
+bank = checked(made_up.deep_bank(), Options((360, 260), max_gap=800, interval=100, level="1.5", variation=12))
+assert min(depths(bank.figures)) < 100 and max(depths(bank.figures)) > 1000
+checked(made_up.three_days(), Options((300, 250), max_gap=25, interval=2))
+checked(made_up.three_days(), Options((120, 180), max_gap=25, interval=2, level="1.5", variation=-12.5, is_short=True))
