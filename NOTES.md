@@ -21,49 +21,43 @@ There are none.
 15. No cell below the header swallows whole rows that I logged without my being told. A heading isn't refused for a lone `"`.
 
 ## Other rules
-- Depths and heights are read to the nearest millimetre, and positions to the nearest centimetre.
-- Tide rows up to 3 hours apart are joined by a straight line. Rows further apart, up to 18 hours, are taken as a high and a low water, and joined by the rule of twelfths.
-- A hole is the time strictly between neighbouring tide rows that are over 18 hours apart, and is outside the table. Exactly 18 hours is covered, and a reading at a row's own time is always kept, at that row's height.
-- After its `Left out` line, the report has a line for each hole that has readings in it, in time order, with the two rows' times and the count.
-- Exactly when the report warns that the tide is a guess, the legend says `Tide partly guessed` under the water level. That line takes a row like any other, and is never dropped to make room.
-- Tide rows may be in any order, and may repeat, but two heights for one time are refused.
-- A row that can't be read stops the run, with its line number. With `--clean`, a reading's position or depth that can't be read doesn't. Rows of empty cells are skipped.
-- A cell that may hold whole rows is reported ahead of a bad value or a wrong count of cells in its row. A lone CR in a cell counts as a line break.
+These are the ones that neither SPEC.md nor README.md gives.
+
+### Files and options
+- Depths and heights are read to the nearest millimetre, and positions to the nearest centimetre. A depth is from 0 to 11,000 m before the draft is added, and a tide's height is within 100 m of the datum.
 - Headings may be in any case, and `lat`, `lon`, `lng` and `long` are accepted. Each column that's used has to be there exactly once.
-- A depth is from 0 to 11,000 m before the draft is added, and a tide's height is within 100 m of the datum.
-- Without `--clean`, bad fixes and false depths, such as a sounder's 0 or 9999 for "no bottom", are charted with no warning.
-- A site, or a reading that isn't left out or dropped, is refused if it's over 100 km from the median position of such readings. A nearer stray fix that isn't dropped is charted, and shrinks the scale.
-- With `--clean`, a fix over 100 km out that isn't a stray by step 3 still stops the run, with its line number.
-- If no reading is inside the tide table, there's no chart. If no triangle is within the limit, the chart has figures but no contours, and the report warns.
-- A gap is the length of a triangle's side. A triangle with any side over the limit is left blank.
-- Of readings at one position, the shallowest is used.
-- A reading that's exactly at a contour's depth is on its shallow side. Contours aren't smoothed.
-- The shallows reach to the first contour that's at least 5 m deep.
-- Figures compete when they're under 7 mm apart. Of equal depths, the earlier reading wins.
-- A figure shows the least depth under it, which needn't be the reading at its centre.
-- A deep figure may stand beside a head that lost its space to a shallower one. Only the contours can show that head.
-- A shoal is under a dot if it's within 1.3 mm of its centre, which includes the white rim. Each reading counts, even a repeat of a position. A count of over 999 has commas, as in the other warnings.
-- A reading that's in no triangle can still have a figure.
-- A figure that would cover a site's dot moves up to 6 mm, in whole half millimetres, to the nearest place that clears the dots and competes with no figure at least as shallow. It's lost if every place that clears the dots competes. If no place clears the dots, it competes where it is, and is drawn over the dot.
-- The line from a site's dot to its letter keeps clear of other dots and letters, figures and labels. If no such place is found, the letter takes the nearest room, and a warning names each letter whose line isn't clear.
-- A letter takes the nearest such place within 25 mm that covers no shoal, its edge included. If there's none, it's placed as if there were no shoals.
-- Letters are placed in the file's order. If keeping them off shoals would leave a later one no room, all are placed as if there were no shoals, and then each moves off its shoal if the room that's left allows.
-- A contour is only labelled where the label touches no other contour, so short or crowded ones have none. The report warns if no contour has one.
-- True north is up, and the scale is the closest round one that shows every reading and site, up to 1:100.
-- Bearings are in whole degrees and distances in whole metres. Sites under half a metre apart have no bearing.
-- Every pair of sites is listed on the slate if that leaves the map 55% of it, or costs the map nothing. Otherwise it has the leg from each site to the next in the file. The report always has every pair.
-- The legend is beside the map on a wide slate and below it on a tall one, unless it only fits the other way.
-- A slate with no room for the legend and a map 35 mm across is refused, and so are sites too crowded to letter.
-- `--short-legend` leaves out `True north is up`, the contour interval, the three samples of water and the gap, with no empty rows in their place. The warnings of rules 8 and 10 stay.
-- A short legend shares the slate by the same rules as a full one, so the room that it frees may go to more legs instead of the map. It may sometimes leave a smaller map than the full one, or one that's too crowded to letter.
+- A row that can't be read stops the run, with its line number, and rows of empty cells are skipped. Lines are counted from the top of the file, with the header and empty rows. A row of several lines goes by its first.
+- A cell that may hold whole rows is reported ahead of a bad value or a wrong count of cells in its row. A lone CR in a cell counts as a line break.
+- A site, or a reading that isn't left out or dropped, is refused by its line if it's over 100 km from the median position of such readings.
+- Without `--clean`, nearer bad fixes and false depths, such as a sounder's 0 or 9999 for "no bottom", are charted with no warning.
 - A repeated option is refused even if its value is the same. A switch, such as `--clean`, may be repeated.
-- `--out` may not name an input, and a failed run leaves the old chart as it was.
+- `--out` may not name an input, and a failed run leaves the old chart as it was. The `--dropped` list is saved just before the chart, so a run that has no chart to write leaves the old list too. If the chart is printed, the list may not go to standard output.
+
+### Tides
+- Tide rows may be in any order, and may repeat.
+- A reading at a row's own time is always kept, at that row's height, even at the edge of a hole. After its `Left out` line, the report has a line for each hole that has readings in it, in time order, with the two rows' times and the count.
+
+### Cleaning
 - `no bottom` goes by the logged depth to the nearest millimetre, before the draft and the tide. Spikes go by the depth after those and `--level`.
 - Cleaning measures a straight line between two positions, to a few micrometres, and doesn't use the map.
 - A neighbour's 10 seconds count either way, so the file needn't be in time order.
 - Any reading that reaches step 4 can bear another out, even one that's dropped there.
-- A line in `--keep` is still a neighbour, can bear another out, and counts as unchecked only if it lacks neighbours. `--keep` may be repeated.
-- Lines are counted from the top of the file, with the header and empty rows. A row of several lines goes by its first.
-- A wrong `--keep` is reported ahead of `nothing to chart`.
-- `Lone shoals removed` takes a row of the legend like any other, and is never dropped to make room.
-- The `--dropped` list is saved just before the chart, so a run that has no chart to write leaves the old list too. If the chart is printed, the list may not go to standard output.
+- A line in `--keep` is still a neighbour, can bear another out, and counts as unchecked only if it lacks neighbours. A wrong `--keep` is reported ahead of `nothing to chart`.
+
+### The map
+- The scale is the closest round one that shows every reading and site, up to 1:100.
+- A reading that's exactly at a contour's depth is on its shallow side. Contours aren't smoothed.
+- The shallows reach to the first contour that's at least 5 m deep.
+- A contour is only labelled where the label touches no other contour, so short or crowded ones have none.
+- Figures compete when they're under 7 mm apart. Of equal depths, the earlier reading wins. A reading that's in no triangle can still have a figure.
+- A figure shows the least depth under it, which needn't be the reading at its centre.
+- If no place within 6 mm clears the dots, a figure competes where it is, and is drawn over the dot.
+- Letters are placed in the file's order. Each takes the nearest room within 25 mm that covers no shoal, its edge included, and whose line keeps clear of other dots and letters, figures and labels. Failing that, it takes the nearest with a clear line, and then the nearest of any kind. If keeping letters off shoals would leave a later one no room, all are placed as if there were no shoals, and then each moves off its shoal if the room that's left allows.
+- A shoal is under a dot if it's within 1.3 mm of its centre, which includes the white rim. The warning counts each reading, even a repeat of a position. In any warning, a count of over 999 has commas.
+
+### The legend
+- Bearings are in whole degrees and distances in whole metres. Sites under half a metre apart have no bearing.
+- Every pair of sites is listed on the slate if that leaves the map 55% of it, or costs the map nothing. Otherwise it has the leg from each site to the next in the file.
+- The legend is beside the map on a wide slate and below it on a tall one, unless it only fits the other way.
+- A slate with no room for the legend and a map 35 mm across is refused, and so are sites too crowded to letter.
+- `Tide partly guessed` and then `Lone shoals removed` go under the water level. Each takes a row like any other, and is never dropped to make room. A short legend has no empty rows in place of what it leaves out.
