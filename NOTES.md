@@ -26,10 +26,11 @@ These are the ones that neither SPEC.md nor README.md gives.
 ### Files and options
 - Depths and heights are read to the nearest millimetre, and positions to the nearest centimetre. A depth is from 0 to 11,000 m before the draft is added, and a tide's height is within 100 m of the datum.
 - Headings may be in any case, and `lat`, `lon`, `lng` and `long` are accepted. Each column that's used has to be there exactly once.
-- A row that can't be read stops the run, with its line number, and rows of empty cells are skipped. Lines are counted from the top of the file, with the header and empty rows. A row of several lines goes by its first.
+- A row that can't be read stops the run, with its line number, unless `--clean` drops it for its position or depth. Rows of empty cells are skipped.
+- Lines are counted from the top of the file, with the header and empty rows. A row of several lines goes by its first.
 - A cell that may hold whole rows is reported ahead of a bad value or a wrong count of cells in its row. A lone CR in a cell counts as a line break.
 - A site, or a reading that isn't left out or dropped, is refused by its line if it's over 100 km from the median position of such readings.
-- Without `--clean`, nearer bad fixes and false depths, such as a sounder's 0 or 9999 for "no bottom", are charted with no warning.
+- Without `--clean`, nearer bad fixes and false depths, such as a sounder's 0 or 9999 for "no bottom", are charted with no warning. Such a fix shrinks the scale.
 - A repeated option is refused even if its value is the same. A switch, such as `--clean`, may be repeated.
 - `--out` may not name an input, and a failed run leaves the old chart as it was. The `--dropped` list is saved just before the chart, so a run that has no chart to write leaves the old list too. If the chart is printed, the list may not go to standard output.
 
